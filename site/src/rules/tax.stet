@@ -1,0 +1,120 @@
+// A flat tax, all of which is paid back as an equal dividend.
+//
+// Each person's tax is rounded up to a whole cent. The pot is shared equally, and the cents that
+// won't divide go one each to the last walkers, who paid the most. To give them to the first would
+// lift someone above an equal who is behind them, and the parade would have to be reshuffled.
+import ./parade { Income, Parade, is_poorest_first }
+
+pub type Percent = Int where 0 <= it <= 100
+
+// Every cent of tax is paid out, so choosing either the tax or the dividend settles the other.
+pub type Policy = tax(Percent) | dividend(Income)
+
+// The share of each income that's taxed, as an exact fraction.
+pub data Rate { part: Int, whole: Int } where 0 <= part <= whole and whole > 0
+
+pub fn Rate.share(self) -> F64 { F64(@part) / F64(@whole) }
+
+pub fn Rate.tax_on(self, income: Income) -> Income {
+  claim result <= income
+  claim (result - 1) * @whole < income * @part <= result * @whole
+
+  Int((i128(income) * @part + @whole - 1) / @whole)
+}
+
+// A dividend that the town can't afford takes all that there is.
+pub fn Policy.rate_in(self, town: Parade) -> Rate {
+  match self {
+    :tax(percent) => Rate { part: percent, whole: 100 }
+    :dividend(each) => Rate {
+      part: min(each * town.people(), town.total()),
+      whole: max(town.total(), 1),
+    }
+  }
+}
+
+pub data Payout { pot: Int, dividend: Int, leftover_cents: Int, after: Parade }
+
+pub fn redistribute(before: Parade, rate: Rate) -> Payout {
+  spec people = before.incomes.size
+
+  // Nobody leaves, and no cent is made or lost.
+  claim result.after.incomes.size == people
+  claim result.after.incomes.sum() == before.incomes.sum()
+
+  // Everyone gets just what the stated rule gives them, in the place that they already had.
+  claim result.pot == before.incomes.sum(income => rate.tax_on(income))
+  claim result.pot == result.dividend * people + result.leftover_cents
+  claim 0 <= result.leftover_cents < people
+  claim every place, income in before.incomes {
+    extra = if place >= people - result.leftover_cents { 1 } else { 0 }
+    result.after.incomes[place] == income - rate.tax_on(income) + result.dividend + extra
+  }
+
+  // However the cents fall, the poorest walker never loses, and the richest never gains.
+  claim result.after.incomes[0] >= before.incomes[0]
+  claim result.after.incomes[people - 1] <= before.incomes[people - 1]
+
+  taxes = collect(before, rate)
+  pot = taxes.sum()
+  (dividend, leftover_cents) = (pot / before.people(), pot % before.people())
+  proof sum_bounds(taxes, tax => tax, taxes[0], taxes[people - 1])
+  prove taxes[0] <= dividend and dividend + min(leftover_cents, 1) <= taxes[people - 1]
+  Payout { pot, dividend, leftover_cents, after: pay_out(before, taxes, dividend, leftover_cents) }
+}
+
+// Whoever has more pays no less, and still keeps no less.
+spec fn keeps_order(incomes: [Income], taxes: [Income]) -> Bool {
+  taxes.size == incomes.size and every later in 0..incomes.size {
+    every earlier in 0..later {
+      0 <= taxes[later] - taxes[earlier] <= incomes[later] - incomes[earlier]
+    }
+  }
+}
+
+proof fn tax_keeps_order(rate: Rate, less: Income, more: Income) {
+  require less <= more
+  claim 0 <= rate.tax_on(more) - rate.tax_on(less) <= more - less
+}
+
+fn collect(town: Parade, rate: Rate) -> List<Income> {
+  claim result == town.incomes.map(income => rate.tax_on(income))
+  claim keeps_order(town.incomes, result)
+
+  taxes = town.incomes.map(income => rate.tax_on(income))
+  prove every later in 0..taxes.size {
+    every earlier in 0..later {
+      0 <= taxes[later] - taxes[earlier] <= town.incomes[later] - town.incomes[earlier]
+    }
+  } by {
+    tax_keeps_order(rate, town.incomes[earlier], town.incomes[later])
+  }
+
+  taxes
+}
+
+fn pay_out(town: Parade, taxes: [Income], dividend: Int, leftover_cents: Int) -> Parade {
+  proved require keeps_order(town.incomes, taxes) and 0 <= leftover_cents < taxes.size
+  claim result.incomes.size == taxes.size
+  claim result.incomes.sum()
+    == town.incomes.sum() - taxes.sum() + dividend * taxes.size + leftover_cents
+  claim every place, income in town.incomes {
+    extra = if place >= taxes.size - leftover_cents { 1 } else { 0 }
+    result.incomes[place] == income - taxes[place] + dividend + extra
+  }
+
+  first_with_extra = town.people() - leftover_cents
+  var incomes = List<Income>()
+  for place, income in town.incomes {
+    invariant incomes.sum()
+      == town.incomes[..place].sum()
+        - taxes[..place].sum()
+        + dividend * place
+        + max(place - first_with_extra, 0)
+
+    extra = if place >= first_with_extra { 1 } else { 0 }
+    incomes.push(income - taxes[place] + dividend + extra)
+  }
+
+  Parade(incomes)
+}
