@@ -1,0 +1,98 @@
+// A town as a teacher describes it, and the parade that its residents make.
+import json { Json }
+import ./parade { Income, Parade, max_people }
+
+pub const max_brackets = 40
+pub const max_name_length = 40
+
+pub type HeadCount = Int where 1 <= it <= max_people
+pub type Name = Text where not it.is_blank() and it.char_count() <= max_name_length
+
+pub data Bracket { name: Name, people: HeadCount, from: Income, to: Income } where from <= to
+pub Bracket is Json
+
+// The brackets may come in any order, and may overlap.
+pub data Census { name: Name, brackets: List<Bracket> }
+  where brackets.size <= max_brackets and 1 <= brackets.sum(bracket => bracket.people) <= max_people
+
+pub Census is Json
+
+// The bracket's range is cut into a slice for each person, who earns the middle of theirs.
+fn Bracket.income_of(self, rank: Int) -> Income {
+  require 0 <= rank < @people
+  claim @from <= result <= @to
+
+  @from + (@to - @from) * (2 * rank + 1) / (2 * @people)
+}
+
+// `bracket` is a position in the census.
+data Resident { income: Income, bracket: Int }
+
+fn Census.line_up(self) -> List<Resident> {
+  claim result.size == @brackets.sum(bracket => bracket.people)
+  claim every position, bracket in @brackets {
+    result.count(resident => resident.bracket == position) == bracket.people
+  }
+
+  claim every resident in result { @has_room_for(resident) }
+
+  var residents = List<Resident>()
+  for position, bracket in @brackets {
+    invariant every other in 0..@brackets.size {
+      residents.count(resident => resident.bracket == other) == @lined_up(other, position, 0)
+    }
+
+    for rank in 0..bracket.people {
+      invariant every other in 0..@brackets.size {
+        residents.count(resident => resident.bracket == other) == @lined_up(other, position, rank)
+      }
+
+      residents.push(Resident { income: bracket.income_of(rank), bracket: position })
+    }
+  }
+
+  residents.sort_by(resident => resident.income)
+  residents
+}
+
+// How many of a bracket have joined the line, once `done` of the `current` bracket have.
+spec fn Census.lined_up(self, position: Int, current: Int, done: Int) -> Int {
+  require 0 <= position < @brackets.size
+
+  if position < current {
+    @brackets[position].people
+  } else if position == current {
+    done
+  } else {
+    0
+  }
+}
+
+spec fn Census.has_room_for(self, resident: Resident) -> Bool {
+  @brackets.get(resident.bracket) is some(bracket) and bracket.from <= resident.income <= bracket.to
+}
+
+// `bracket_at` has the position in the census of each walker's bracket.
+pub type Town {
+  pub readonly census: Census,
+  pub readonly parade: Parade,
+  pub readonly bracket_at: List<Int>,
+}
+
+pub fn Town.new(census: Census) -> Town {
+  // Everyone who was counted marches, with an income that's inside their own bracket.
+  claim result.parade.incomes.size == census.brackets.sum(bracket => bracket.people)
+  claim result.bracket_at.size == result.parade.incomes.size
+  claim every place, income in result.parade.incomes {
+    census.has_room_for(Resident { income, bracket: result.bracket_at[place] })
+  }
+
+  residents = census.line_up()
+  Town {
+    census,
+    parade: Parade(residents.map(resident => resident.income)),
+    bracket_at: residents.map(resident => resident.bracket),
+  }
+}
+
+pub fn Town.bracket_name(self, place: Int) -> Str { @census.brackets[@bracket_at[place]].name }

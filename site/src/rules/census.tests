@@ -1,0 +1,33 @@
+fn town_of(brackets: List<Bracket>) -> Town { Town(Census { name: "Test", brackets }) }
+
+test "people are spread evenly over their bracket" {
+  town = town_of([Bracket { name: "Bakers", people: 4, from: 1000, to: 1800 }])
+  expect town.parade.incomes == [1100, 1300, 1500, 1700]
+}
+
+test "brackets that overlap or are out of order still march poorest first" {
+  town = town_of([
+    Bracket { name: "Mayor", people: 1, from: 900, to: 900 },
+    Bracket { name: "Bakers", people: 2, from: 0, to: 400 },
+    Bracket { name: "Clerks", people: 2, from: 200, to: 200 },
+  ])
+  expect town.parade.incomes == [100, 200, 200, 300, 900]
+  expect town.bracket_at == [1, 2, 2, 1, 0]
+  expect town.bracket_name(4) == "Mayor"
+}
+
+test "a census that breaks a limit can't be read" {
+  brackets = each(
+    "",
+    `{"name":"A","people":0,"from":1,"to":1}`,
+    `{"name":"A","people":1,"from":2,"to":1}`,
+    `{"name":"A","people":1,"from":-1,"to":1}`,
+    `{"name":"A","people":100000,"from":1,"to":1},{"name":"B","people":1,"from":1,"to":1}`,
+  )
+  expect json.try_decode<Census>(`{"name":"T","brackets":[` + brackets + "]}") is none
+}
+
+test "a census that keeps the limits can be read" {
+  text = `{"name":"T","brackets":[{"name":"A","people":100000,"from":1,"to":1}]}`
+  expect json.try_decode<Census>(text) is not none
+}
