@@ -1,0 +1,26 @@
+import ./parade { Income }
+
+fn is_close(a: F64, b: F64) -> Bool { (a - b).abs() < 1e-9 }
+
+test "shares add up along the parade" {
+  parade = Parade([0, 100, 300, 600])
+  expect of_first(parade, 3) == 0.4
+  expect (below(parade, 0.0), below(parade, 0.5), below(parade, 1.0)) == (0.0, 0.1, 1.0)
+  expect is_close(gini(parade), 0.5)
+}
+
+test "the richest tenth of four people is two fifths of the last one" {
+  expect is_close(between(Parade([0, 100, 300, 600]), 0.9, 1.0), 0.24)
+}
+
+test "a town with no income is equal" {
+  expect gini(Parade([0, 0, 0])) == 0.0
+  expect below(Parade([0, 0]), 0.5) == 0.5
+}
+
+test "the Gini coefficient agrees with its definition by pairs" (others: List<Income>) {
+  incomes = (others + [1]).sorted()
+  differences = incomes.sum(a => incomes.sum(b => (a - b).abs()))
+  expected = F64(differences) / (2.0 * F64(incomes.size) * F64(incomes.sum()))
+  expect is_close(gini(Parade(incomes)), expected)
+}
