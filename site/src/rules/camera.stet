@@ -1,0 +1,52 @@
+// One scale for all the shadows in a picture. Nothing is cut down to fit, so it's the scale that
+// gives way to a giant.
+import ./parade { Parade }
+
+// `ceiling` is the income whose shadow would just fill the picture.
+pub type Camera { pub readonly ceiling: Int }
+  claim @ceiling > 0
+
+// Frames the walkers up to `last_lit`, both before the tax and after it. It pulls back from the
+// `wanted` ceiling as far as it must.
+pub fn Camera.framing(before: Parade, after: Parade, last_lit: Int, wanted: Int) -> Camera {
+  require 0 <= last_lit < min(before.incomes.size, after.incomes.size)
+  claim every place in 0..=last_lit {
+    before.incomes[place] <= result.ceiling and after.incomes[place] <= result.ceiling
+  }
+
+  tallest = max(before.incomes[last_lit], after.incomes[last_lit])
+  Camera { ceiling: max(max(wanted, tallest), 1) }
+}
+
+// How tall a shadow is drawn in a picture that has `room` pixels for it.
+pub fn Camera.height_of(self, cents: F64, room: F64) -> F64 { cents / F64(@ceiling) * room }
+
+// `progress` is a place in the parade, or a point on the way from one place to the next.
+pub fn place_at(progress: F64, parade: Parade) -> Int {
+  progress.round().to_int_clamped(0, parade.people() - 1)
+}
+
+// A walker is lit from halfway through their step to the lamp, so the camera uses the first half
+// to make room. It goes by incomes before tax, since zooming in on a taxed giant would hide the
+// tax.
+pub fn Camera.following(before: Parade, after: Parade, progress: F64) -> Camera {
+  leaving = roomy_ceiling(before, place_at(progress.floor(), before))
+  arriving = roomy_ceiling(before, place_at(progress.ceil(), before))
+  wanted = leaving * (arriving / leaving).pow(ease(2.0 * (progress - progress.floor())))
+  Camera.framing(before, after, place_at(progress, before), wanted.ceil().to_int() else 0)
+}
+
+fn roomy_ceiling(parade: Parade, place: Int) -> F64 {
+  1.9 * yardstick(parade) + 1.03 * F64(parade.incomes[place])
+}
+
+// The income that the scenery is scaled by. That's the mean, unless the town has no income.
+pub fn yardstick(parade: Parade) -> F64 {
+  if parade.total() == 0 { 100.0 } else { parade.mean() }
+}
+
+// Goes from 0 to 1, starting and stopping gently.
+pub fn ease(fraction: F64) -> F64 {
+  done = fraction.clamp(0.0, 1.0)
+  done * done * (3.0 - 2.0 * done)
+}
