@@ -1,0 +1,28 @@
+// Where things fall on the canvas in one frame of the parade.
+import ../rules/camera { Camera, yardstick }
+import ../rules/parade { Parade }
+
+const street_depth = 56.0
+const headroom = 36.0
+
+// `unit` is how many pixels tall the mean's shadow is.
+pub data Shot { width: F64, height: F64, ground: F64, lamp_x: F64, camera: Camera, unit: F64 }
+
+pub fn Shot.new(size: (F64, F64), before: Parade, after: Parade, progress: F64) -> Shot {
+  (width, height) = size
+  ground = height - street_depth
+  following = Camera.following(before, after, progress)
+  unit = following.height_of(yardstick(before), ground - headroom)
+  Shot { width, height, ground, lamp_x: width * 0.7, camera: following, unit }
+}
+
+pub fn Shot.height_of(self, cents: F64) -> F64 { @camera.height_of(cents, @ground - headroom) }
+
+pub fn Shot.y_of(self, cents: F64) -> F64 { @ground - @height_of(cents) }
+
+// The walkers themselves are all this tall. They shrink more slowly than the town behind them as
+// the camera pulls back, so that they can still be seen.
+pub fn Shot.walker_height(self) -> F64 { (3.1 * @unit.sqrt()).clamp(11.0, 46.0) }
+
+// Where their feet are.
+pub fn Shot.path_y(self) -> F64 { @ground + 0.6 * @walker_height() }

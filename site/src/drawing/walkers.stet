@@ -1,0 +1,67 @@
+// The residents, and the shadows of those who have reached the lamp.
+import browser
+import ../rules/camera { ease, place_at }
+import ../rules/lanes
+import ../rules/parade { Parade }
+import ./figure
+import ./pen { Pen, crimson, ink }
+import ./shot { Shot }
+
+// A lane that's narrower than this has no room for a figure, and gets a plain bar.
+const narrowest_figure = 3.0
+
+// Someone who's in the picture. `lane` is how many pixels wide their part of the street is.
+pub data Walker { place: Int, x: F64, lane: F64, outline: Path2D?, is_average: Bool }
+
+// Everyone in the picture, richest first. Where several share a pixel, the richest stands for them.
+pub fn in_view(shot: Shot, before: Parade, after: Parade, progress: F64) -> List<Walker> {
+  (lit, average) = (place_at(progress, before), after.average_walker())
+  var found = List<Walker>(), place = last_in_view(shot, before, progress)
+  while place >= 0 {
+    x = x_of(shot, before, place, progress)
+    lane = lanes.width(before, place) * shot.unit
+    if x + lane < 0.0 { break }
+    outline = if lane >= narrowest_figure { some(figure.outline(place, progress)) } else { none }
+    found.push(Walker { place, x, lane: max(lane, 1.0), outline, is_average: place == average })
+
+    next = place - (1.0 / lane).to_int_clamped(1, before.people())
+    place = if place > lit { max(next, lit) } else { next }
+  }
+
+  found
+}
+
+pub fn x_of(shot: Shot, before: Parade, place: Int, progress: F64) -> F64 {
+  shot.lamp_x + (lanes.center(before, place) - lanes.at_lamp(before, progress)) * shot.unit
+}
+
+// No lane is narrower than the mean's, which limits how many can be waiting in sight.
+fn last_in_view(shot: Shot, before: Parade, progress: F64) -> Int {
+  waiting = (shot.width - shot.lamp_x) / (lanes.width_per_height * shot.unit)
+  place_at(progress + waiting + 1.0, before)
+}
+
+// A shadow fades in at its full height, as its walker takes the last half step to the lamp.
+pub fn Walker.light(self, progress: F64) -> F64 { ease(2.0 * (progress - F64(@place)) + 1.0) }
+
+pub fn Walker.draw_shadow(self, pen: Pen, shot: Shot, income: Int) {
+  height = shot.height_of(F64(income))
+  color = if @is_average { crimson } else { ink }
+  if @outline is some(outline) {
+    figure.fill(pen, figure.standing(outline, (@x, shot.ground), height), color)
+  } else {
+    pen.fill_style = color
+    pen.fill_rect(@x - @lane / 2.0, shot.ground - height, @lane + 0.5, height)
+  }
+}
+
+pub fn Walker.draw_body(self, pen: Pen, shot: Shot, is_lit: Bool) {
+  height = shot.walker_height()
+  color = if @is_average { "#ff6b8b" } else if is_lit { "#ffe6b8" } else { "#9c8fc4" }
+  if @outline is some(outline) {
+    figure.fill(pen, figure.standing(outline, (@x, shot.path_y()), height), color)
+  } else {
+    pen.fill_style = color
+    pen.fill_rect(@x - 0.3, shot.path_y() - 0.4 * height, 0.6, 0.4 * height)
+  }
+}

@@ -1,0 +1,38 @@
+// Numbers as the page writes them.
+import ./parade { cents_per_dollar }
+
+pub const parade_minutes = 60
+
+pub fn exact_money(cents: Int) -> Text {
+  require cents >= 0
+
+  "${(cents / cents_per_dollar).with_commas()}.{(cents % cents_per_dollar).zero_pad(2)}"
+}
+
+// Leaves off the cents if there are none.
+pub fn money(cents: Int) -> Text { exact_money(cents).replace(".00", "") }
+
+// For the round numbers on a ruler.
+pub fn short_money(cents: Int) -> Text {
+  dollars = F64(cents) / F64(cents_per_dollar)
+  if dollars >= 1e9 { return "${dollars / 1e9}B" }
+  if dollars >= 1e6 { return "${dollars / 1e6}M" }
+  if dollars >= 1e3 { return "${dollars / 1e3}k" }
+  money(cents)
+}
+
+pub fn percent(share: F64) -> Text {
+  "{(share * 100.0).round_to(6).to_fixed(1)}%".replace(".0%", "%")
+}
+
+// When a walker reaches the lamp, if the whole parade takes an hour and everyone has an equal turn.
+pub fn clock(place: Int, people: Int) -> Text {
+  seconds = place * parade_minutes * 60 / people
+  "{seconds / 60}:{(seconds % 60).zero_pad(2)}"
+}
+
+expect exact_money(123_456_700) == "$1,234,567.00"
+expect [0, 5, 10_000, 10_050].map(money) == ["$0", "$0.05", "$100", "$100.50"]
+expect [50, 5_000_000, 150_000_000].map(short_money) == ["$0.50", "$50k", "$1.5M"]
+expect [0.0, 0.8575, 1.0].map(percent) == ["0%", "85.8%", "100%"]
+expect [0, 343, 399].map(place => clock(place, 400)) == ["0:00", "51:27", "59:51"]

@@ -1,0 +1,50 @@
+// The canvas, which is painted again whenever something that it shows has changed.
+import browser
+import ../drawing/pen { Pen }
+import ../drawing/street
+import ../state/lesson
+import ../state/playback
+
+pub view Stage() {
+  var canvas: HTMLCanvasElement? = none
+  var size = (0.0, 0.0)
+
+  fn watch(element: HTMLCanvasElement) {
+    @canvas = element
+    @size = size_of(element)
+    ResizeObserver(_ => @size = size_of(element)).observe(element)
+  }
+
+  task paint {
+    restart on @size, playback.progress, lesson.town.census, lesson.policy
+
+    surface = @canvas else return
+    pen = fresh_pen(surface, @size) else return
+    street.draw(pen, @size, lesson.town.parade, lesson.payout.after, playback.progress)
+  }
+
+  <canvas
+    role="img"
+    aria-label="The residents and their shadows"
+    on.mount={watch(element)}
+  ></canvas>
+}
+
+fn size_of(canvas: HTMLCanvasElement) -> (F64, F64) {
+  (F64(canvas.client_width), F64(canvas.client_height))
+}
+
+// Wipes the canvas, gives it a pixel for each of the screen's, and has the pen count in CSS pixels.
+fn fresh_pen(canvas: HTMLCanvasElement, size: (F64, F64)) -> Pen? {
+  if size.0 == 0.0 or size.1 == 0.0 { return none }
+  density = window.device_pixel_ratio
+  width = try (size.0 * density).round().to_int()
+  height = try (size.1 * density).round().to_int()
+  if canvas.width != width { canvas.width = width }
+  if canvas.height != height { canvas.height = height }
+
+  pen = try canvas.get_context("2d")
+  pen.set_transform(density, 0, 0, density, 0, 0)
+  pen.clear_rect(0, 0, size.0, size.1)
+  pen
+}

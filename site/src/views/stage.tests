@@ -1,0 +1,29 @@
+// The canvas is 480 pixels tall here, which leaves 388 for the shadows. Those stand for 1.9 times
+// the mean, which is $82,625 in Millbrook, and 1.03 times the income that's at the lamp.
+import test_tabs { open_tab }
+import ../helpers { crimson, has_shadow, ink }
+
+with test_tabs
+
+test "a shadow is as tall as its income" {
+  tab = open_tab("/")
+  tab.type("Walker at the lamp", "201")
+  expect has_shadow(tab, 388.0 * 36_531.0 / 194_614.0, ink)
+}
+
+test "the average walker's shadow is the marked one" {
+  tab = open_tab("/")
+  tab.type("Walker at the lamp", "343")
+  expect has_shadow(tab, 388.0 * 82_444.0 / 241_905.0, ink)
+  tab.type("Walker at the lamp", "344")
+  expect has_shadow(tab, 388.0 * 83_600.0 / 243_096.0, crimson)
+}
+
+test "the last giants are drawn whole, and to one scale" {
+  tab = open_tab("/")
+  tab.type("Walker at the lamp", "400")
+  million = 388.0 / 5.719
+  expect has_shadow(tab, 5.4 * million, ink)
+  expect has_shadow(tab, 3.2 * million, ink, left: 0.3 * (2.7 + 1.6) * million)
+  expect has_shadow(tab, 2.0 * million, ink, left: 0.3 * (2.7 + 3.2 + 1.0) * million)
+}
