@@ -10,7 +10,7 @@
   --gold: #ffd166;
 }
 
-body { background: var(--night) }
+html, body, main.dark { background: var(--night) }
 
 main {
   display: grid;

@@ -2,8 +2,8 @@
 import ../rules/camera { Camera, yardstick }
 import ../rules/parade { Parade }
 
-const street_depth = 56.0
-const headroom = 36.0
+const street_depth = 68.0
+const headroom = 24.0
 
 // `unit` is how many pixels tall the mean's shadow is.
 pub data Shot { width: F64, height: F64, ground: F64, lamp_x: F64, camera: Camera, unit: F64 }
@@ -22,7 +22,12 @@ pub fn Shot.y_of(self, cents: F64) -> F64 { @ground - @height_of(cents) }
 
 // The walkers themselves are all this tall. They shrink more slowly than the town behind them as
 // the camera pulls back, so that they can still be seen.
-pub fn Shot.walker_height(self) -> F64 { (3.1 * @unit.sqrt()).clamp(11.0, 46.0) }
+pub fn Shot.walker_height(self) -> F64 { (3.1 * @unit.sqrt()).clamp(11.0, 40.0) }
 
 // Where their feet are.
-pub fn Shot.path_y(self) -> F64 { @ground + 0.6 * @walker_height() }
+pub fn Shot.path_y(self) -> F64 { @ground + 0.95 * @walker_height() }
+
+// A point of the scenery, which is measured from the lamp in heights of the mean's shadow.
+pub fn Shot.point(self, across: F64, up: F64) -> (F64, F64) {
+  (@lamp_x + across * @unit, @ground - up * @unit)
+}

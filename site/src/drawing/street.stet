@@ -1,23 +1,45 @@
 // The parade as it passes the lamp, drawn from back to front.
 import browser
-import ../rules/camera { place_at }
+import ../rules/camera { place_at, yardstick }
 import ../rules/parade { Parade }
-import ./pen { Pen }
+import ./buildings
+import ./lamp
+import ./pen { Pen, crimson, line, tag }
+import ./ruler
 import ./shot { Shot }
+import ./sky
 import ./walkers
 
 pub fn draw(pen: Pen, size: (F64, F64), before: Parade, after: Parade, progress: F64) {
   shot = Shot(size, before, after, progress)
+  lit = place_at(progress, before)
   in_view = walkers.in_view(shot, before, after, progress)
-  pen.fill_style = "#d9955c"
-  pen.fill_rect(0, 0, shot.width, shot.ground)
 
+  sky.draw(pen, shot, F64(after.incomes[lit]) / yardstick(before))
+  buildings.draw(pen, shot)
+  ruler.draw_lines(pen, shot, before.mean())
   for walker in in_view {
-    if walker.place > place_at(progress, before) { continue }
+    if walker.place > lit { continue }
     pen.global_alpha = walker.light(progress)
     walker.draw_shadow(pen, shot, after.incomes[walker.place])
   }
 
   pen.global_alpha = 1
-  for walker in in_view { walker.draw_body(pen, shot, walker.light(progress) > 0.0) }
+  lamp.draw_street(pen, shot)
+  for walker in in_view { walker.draw_body(pen, shot, walker.place <= lit) }
+  lamp.draw(pen, shot)
+
+  ruler.draw_labels(pen, shot, before.mean())
+  average = after.average_walker()
+  if average <= lit {
+    mark_average(pen, shot, walkers.x_of(shot, before, average, progress), after.incomes[average])
+  }
+}
+
+fn mark_average(pen: Pen, shot: Shot, x: F64, income: Int) {
+  if x < 0.0 { return }
+  top = shot.y_of(F64(income))
+  tag_y = max(top - 46.0, 16.0)
+  line(pen, (x, top - 6.0), (x, tag_y), crimson)
+  tag(pen, "The average walker", x, tag_y, crimson, shot.width)
 }

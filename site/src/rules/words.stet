@@ -12,6 +12,10 @@ pub fn exact_money(cents: Int) -> Text {
 // Leaves off the cents if there are none.
 pub fn money(cents: Int) -> Text { exact_money(cents).replace(".00", "") }
 
+pub fn nearest_money(cents: F64) -> Text {
+  money(cents.round().to_int() else panic("a sum of money is finite"))
+}
+
 // For the round numbers on a ruler.
 pub fn short_money(cents: Int) -> Text {
   dollars = F64(cents) / F64(cents_per_dollar)

@@ -1,0 +1,49 @@
+// The lines that say what a shadow's height is worth.
+import browser
+import ../rules/words
+import ./pen { Pen, cream, crimson, ink, label, line, tag }
+import ./shot { Shot }
+
+const most_lines = 6
+
+// The smallest of 1, 2, 5, 10, 20 and so on that reaches the ceiling without too many lines.
+fn spacing(ceiling: Int) -> Int {
+  var power = 1
+  loop {
+    for factor in [1, 2, 5] {
+      if factor * power * most_lines >= ceiling { return factor * power }
+    }
+
+    power *= 10
+  }
+}
+
+expect [1, 7, 60, 61, 571_900_000].map(spacing) == [1, 2, 10, 20, 100_000_000]
+
+fn marks(shot: Shot) -> List<Int> {
+  step = spacing(shot.camera.ceiling)
+  List.filled_by(shot.camera.ceiling / step, below => (below + 1) * step)
+}
+
+pub fn draw_lines(pen: Pen, shot: Shot, mean: F64) {
+  for cents in marks(shot) {
+    y = shot.y_of(F64(cents))
+    line(pen, (0.0, y), (shot.width, y), "rgb(255 241 214 / 0.18)")
+  }
+
+  line(pen, (0.0, shot.y_of(mean)), (shot.width, shot.y_of(mean)), crimson, dash: 5.0)
+}
+
+pub fn draw_labels(pen: Pen, shot: Shot, mean: F64) {
+  mean_y = shot.y_of(mean) - 16.0
+  pen.save()
+  pen.shadow_color = ink
+  pen.shadow_blur = 5
+  for cents in marks(shot) {
+    y = shot.y_of(F64(cents)) - 10.0
+    if (y - mean_y).abs() > 20.0 { label(pen, words.short_money(cents), 14.0, y, cream) }
+  }
+
+  pen.restore()
+  tag(pen, "Mean {words.nearest_money(mean)}", 0.0, mean_y, crimson, shot.width)
+}
