@@ -8,6 +8,7 @@
   --panel: #1a172b;
   --edge: #312c49;
   --gold: #ffd166;
+  --rose: #ff7c98;
 }
 
 html, body, main.dark { background: var(--night) }
@@ -23,5 +24,8 @@ main {
 
 h1 { font-size: 2rem; font-weight: 500; color: #ffe9c2 }
 h2 { font-size: 1.25rem; font-weight: 500; color: #ffe9c2 }
+
+.panel { background: var(--panel); border: 1px solid var(--edge); border-radius: 0.9rem }
+.theater { overflow: hidden }
 
 input[type="range"] { width: 100%; margin: 0; accent-color: var(--gold) }

@@ -1,6 +1,7 @@
 // The parade as it passes the lamp, drawn from back to front.
 import browser
 import ../rules/camera { place_at, yardstick }
+import ../rules/march { March }
 import ../rules/parade { Parade }
 import ./buildings
 import ./lamp
@@ -10,10 +11,11 @@ import ./shot { Shot }
 import ./sky
 import ./walkers
 
-pub fn draw(pen: Pen, size: (F64, F64), before: Parade, after: Parade, progress: F64) {
+pub fn draw(pen: Pen, size: (F64, F64), before: Parade, after: Parade, march: March) {
+  progress = march.progress
   shot = Shot(size, before, after, progress)
   lit = place_at(progress, before)
-  in_view = walkers.in_view(shot, before, after, progress)
+  in_view = walkers.in_view(shot, before, after, march)
 
   sky.draw(pen, shot, F64(after.incomes[lit]) / yardstick(before))
   buildings.draw(pen, shot)

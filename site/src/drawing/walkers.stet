@@ -2,6 +2,7 @@
 import browser
 import ../rules/camera { ease, place_at }
 import ../rules/lanes
+import ../rules/march { March }
 import ../rules/parade { Parade }
 import ./figure
 import ./pen { Pen, crimson, ink }
@@ -14,14 +15,20 @@ const narrowest_figure = 3.0
 pub data Walker { place: Int, x: F64, lane: F64, outline: Path2D?, is_average: Bool }
 
 // Everyone in the picture, richest first. Where several share a pixel, the richest stands for them.
-pub fn in_view(shot: Shot, before: Parade, after: Parade, progress: F64) -> List<Walker> {
+pub fn in_view(shot: Shot, before: Parade, after: Parade, march: March) -> List<Walker> {
+  progress = march.progress
   (lit, average) = (place_at(progress, before), after.average_walker())
   var found = List<Walker>(), place = last_in_view(shot, before, progress)
   while place >= 0 {
     x = x_of(shot, before, place, progress)
     lane = lanes.width(before, place) * shot.unit
     if x + lane < 0.0 { break }
-    outline = if lane >= narrowest_figure { some(figure.outline(place, progress)) } else { none }
+    outline = if lane >= narrowest_figure {
+      some(figure.outline(place - march.skipped, progress))
+    } else {
+      none
+    }
+
     found.push(Walker { place, x, lane: max(lane, 1.0), outline, is_average: place == average })
 
     next = place - (1.0 / lane).to_int_clamped(1, before.people())

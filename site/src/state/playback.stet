@@ -1,5 +1,49 @@
-// How far the parade has come.
+// How far the parade has come, and the ways to move it.
+import ../rules/camera { place_at }
+import ../rules/march { March }
+import ./lesson
 
-pub var progress = 0.0
+pub table Speed | label: Str | factor: F64 {
+  stroll        | "Stroll"   | 0.4
+  march         | "March"    | 1.0
+  hurry         | "Hurry"    | 2.5
+}
 
-pub fn jump_to(place: Int) { @progress = F64(place) }
+// The page opens on the end of the parade, where the tax has the most to show.
+pub var now = March { progress: F64(lesson.people - 1) }
+pub var speed = Speed.march
+
+pub live place = place_at(@now.progress, lesson.payout.after)
+pub live is_playing = @now.motion == :marching
+pub live is_over = @place == lesson.people - 1
+
+pub fn play_or_pause() {
+  if @is_playing { return settle() }
+  if @is_over { jump_to(0) }
+  @now.motion = :marching
+}
+
+pub fn set_speed(chosen: Speed) { @speed = chosen }
+
+pub fn settle() { @now.settle(lesson.payout.after) }
+
+pub fn jump_to(target: Int) { @now = March { progress: F64(target) } }
+
+pub fn glide_to(target: Int) {
+  if prefers_stillness() { jump_to(target) } else { @now.glide_to(target) }
+}
+
+pub fn prefers_stillness() -> Bool { Window.matches_media("(prefers-reduced-motion: reduce)") }
+
+task move {
+  run while @now.motion != :still
+
+  var last_frame = await Window.next_frame()
+  loop {
+    frame = await Window.next_frame()
+
+    // A hidden tab gets no frames, so the gap is limited, and the parade waits for its audience.
+    @now.advance(lesson.payout.after, min(frame - last_frame, 250.0) / 1000.0, @speed.factor)
+    last_frame = frame
+  }
+}

@@ -16,11 +16,11 @@ pub view Stage() {
   }
 
   task paint {
-    restart on @size, playback.progress, lesson.town.census, lesson.policy
+    restart on @size, playback.now, lesson.town.census, lesson.policy
 
     surface = @canvas else return
     pen = fresh_pen(surface, @size) else return
-    street.draw(pen, @size, lesson.town.parade, lesson.payout.after, playback.progress)
+    street.draw(pen, @size, lesson.town.parade, lesson.payout.after, playback.now)
   }
 
   <canvas

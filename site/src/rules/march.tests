@@ -1,0 +1,29 @@
+import ./parade { Income }
+
+fn ladder(people: Int) -> Parade { Parade(List.filled_by(people, place => Income(place))) }
+
+test "a parade of any size lingers on the average walker and the last few, and ends in time" {
+  parade = ladder(each(10, 400, 100_000))
+  var march = March { progress: 0.0, motion: :marching }
+  var frames = List<Int>()
+  while march.motion == :marching {
+    march.advance(parade, 0.05, 1.0)
+    frames.push(place_at(march.progress, parade))
+  }
+
+  expect frames == frames.sorted() and frames.size < 120 * 20
+  expect march.progress == F64(parade.people() - 1)
+  expect frames.count(place => place == parade.average_walker()) >= 35
+  for from_end in 1..=5 {
+    expect frames.count(place => place == parade.people() - from_end) >= 10
+  }
+}
+
+test "a glide lands exactly on its walker" {
+  var march = March { progress: 399.0 }
+  march.glide_to(7)
+  march.advance(ladder(400), 1.0, 1.0)
+  expect march.progress == 203.0
+  march.advance(ladder(400), 1.1, 1.0)
+  expect march == March { progress: 7.0 }
+}

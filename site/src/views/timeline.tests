@@ -1,0 +1,58 @@
+import test_tabs { css, open_tab, wait }
+
+with test_tabs
+
+const slider = "Walker at the lamp"
+
+test "the parade runs from the poorest to the richest, and stops" {
+  tab = open_tab("/")
+  tab.set_frame_rate(4)
+  tab.type("Pace", "Hurry")
+  tab.click("Start the parade")
+  expect tab.texts(css(".clock")) == ["0:00 of 60:00"]
+  wait(40s)
+  expect tab.value(slider) == "400" and tab.is_visible("Start the parade")
+  expect tab.texts(css(".clock")) == ["59:51 of 60:00"]
+}
+
+test "a paused parade stays put, and goes on from there" {
+  tab = open_tab("/")
+  tab.set_frame_rate(4)
+  tab.type(slider, "100")
+  tab.click("March on")
+  wait(2s)
+  tab.click("Pause")
+  paused = tab.value(slider).to_int() else 0
+  expect 108 <= paused <= 112
+  wait(2s)
+  expect tab.value(slider) == "{paused}"
+}
+
+test "each stop goes to its walker" {
+  tab = open_tab("/")
+  tab.set_frame_rate(4)
+  for (stop, number) in [
+    ("Poorest", "1"), ("Average", "344"), ("Middle", "201"), ("Richest", "400"),
+  ] {
+    tab.click(stop)
+    wait(3s)
+    expect tab.value(slider) == number
+  }
+}
+
+test "the slider interrupts a march or a glide" {
+  tab = open_tab("/")
+  tab.set_frame_rate(4)
+  tab.click(each("Start the parade", "Poorest"))
+  wait(1s)
+  tab.type(slider, "77")
+  wait(3s)
+  expect tab.value(slider) == "77" and tab.is_visible("March on")
+}
+
+test "someone who prefers less motion goes straight to a stop" {
+  tab = open_tab("/")
+  tab.set_reduced_motion(true)
+  tab.click("Middle")
+  expect tab.value(slider) == "201"
+}
