@@ -17,12 +17,15 @@ pub data Census { name: Name, brackets: List<Bracket> }
 
 pub Census is Json
 
-// The bracket's range is cut into a slice for each person, who earns the middle of theirs.
+// The bracket's range is cut into a slice for each person, who earns the middle of theirs. Both
+// halves are measured from their own end, so that their roundings cancel in the bracket's total.
 fn Bracket.income_of(self, rank: Int) -> Income {
   require 0 <= rank < @people
   claim @from <= result <= @to
 
-  @from + (@to - @from) * (2 * rank + 1) / (2 * @people)
+  from_end = min(rank, @people - 1 - rank)
+  inset = (@to - @from) * (2 * from_end + 1) / (2 * @people)
+  if from_end == rank { @from + inset } else { @to - inset }
 }
 
 // `bracket` is a position in the census.

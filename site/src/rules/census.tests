@@ -5,6 +5,16 @@ test "people are spread evenly over their bracket" {
   expect town.parade.incomes == [1100, 1300, 1500, 1700]
 }
 
+test "a bracket in whole dollars earns its head count times its midpoint" (
+  others: u8,
+  from: u16,
+  range: u16,
+) {
+  (people, low, high) = (Int(others) + 1, Int(from) * 100, (Int(from) + range) * 100)
+  town = town_of([Bracket { name: "Bakers", people, from: low, to: high }])
+  expect town.parade.total() == people * (low + high) / 2
+}
+
 test "brackets that overlap or are out of order still march poorest first" {
   town = town_of([
     Bracket { name: "Mayor", people: 1, from: 900, to: 900 },
