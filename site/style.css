@@ -15,7 +15,7 @@ html, body, main.dark { background: var(--night) }
 
 main {
   display: grid;
-  gap: 1.25rem;
+  gap: 1rem;
   grid-template-columns: minmax(0, 1fr);
   max-width: 110rem;
   margin-inline: auto;
@@ -24,6 +24,15 @@ main {
 
 h1 { font-size: 2rem; font-weight: 500; color: #ffe9c2 }
 h2 { font-size: 1.25rem; font-weight: 500; color: #ffe9c2 }
+
+.masthead { display: flex; flex-wrap: wrap; align-items: center; justify-content: space-between; gap: 0.75rem 1.5rem }
+
+.hall { display: grid; gap: 1rem; grid-template-columns: minmax(0, 1fr) 21rem }
+.hall aside { display: grid; gap: 1rem; grid-template: auto 1fr / minmax(0, 1fr) }
+
+@media (max-width: 64rem) {
+  .hall { grid-template-columns: minmax(0, 1fr) }
+}
 
 .panel { background: var(--panel); border: 1px solid var(--edge); border-radius: 0.9rem }
 .theater { overflow: hidden }

@@ -1,5 +1,5 @@
 // Numbers as the page writes them.
-import ./parade { cents_per_dollar }
+import ./parade { cents_per_dollar, max_people }
 
 pub const parade_minutes = 60
 
@@ -29,6 +29,13 @@ pub fn percent(share: F64) -> Text {
   "{(share * 100.0).round_to(6).to_fixed(1)}%".replace(".0%", "%")
 }
 
+// Goes before the thing that's compared with, as in "3.50 times" or "40% of".
+pub fn multiple(ratio: F64) -> Text {
+  if ratio < 1.0 { return "{percent(ratio)} of" }
+  if ratio < 10.0 { return "{ratio.to_fixed(2)} times" }
+  "{ratio.round().to_int_clamped(0, max_people).with_commas()} times"
+}
+
 // When a walker reaches the lamp, if the whole parade takes an hour and everyone has an equal turn.
 pub fn clock(place: Int, people: Int) -> Text {
   seconds = place * parade_minutes * 60 / people
@@ -39,4 +46,5 @@ expect exact_money(123_456_700) == "$1,234,567.00"
 expect [0, 5, 10_000, 10_050].map(money) == ["$0", "$0.05", "$100", "$100.50"]
 expect [50, 5_000_000, 150_000_000].map(short_money) == ["$0.50", "$50k", "$1.5M"]
 expect [0.0, 0.8575, 1.0].map(percent) == ["0%", "85.8%", "100%"]
+expect [0.4, 3.5, 2200.4].map(multiple) == ["40% of", "3.50 times", "2,200 times"]
 expect [0, 343, 399].map(place => clock(place, 400)) == ["0:00", "51:27", "59:51"]

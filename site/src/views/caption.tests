@@ -1,0 +1,14 @@
+import test_tabs { css, open_tab }
+
+with test_tabs
+
+test "the caption names whoever is at the lamp" {
+  tab = open_tab("/")
+  expect tab.texts(css(".caption p")) == [
+    "The mill owner · $5,400,000 · walker 400 of 400",
+    "This shadow is 65 times the height of the mean.",
+  ]
+  tab.type("Walker at the lamp", "1")
+  expect tab.texts(css(".caption p"))
+    == ["Odd-jobbers · $4,125 · walker 1 of 400", "This shadow is 5% of the height of the mean."]
+}
