@@ -1,4 +1,5 @@
 import ./views/caption { Caption }
+import ./views/policy { PolicyPanel }
 import ./views/stage { Stage }
 import ./views/timeline { Timeline }
 import ./views/verdict { Verdict }
@@ -19,6 +20,7 @@ view Page() {
       </section>
       <aside>
         <Verdict/>
+        <PolicyPanel/>
       </aside>
     </div>
   </main>

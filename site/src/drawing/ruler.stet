@@ -6,22 +6,8 @@ import ./shot { Shot }
 
 const most_lines = 6
 
-// The smallest of 1, 2, 5, 10, 20 and so on that reaches the ceiling without too many lines.
-fn spacing(ceiling: Int) -> Int {
-  var power = 1
-  loop {
-    for factor in [1, 2, 5] {
-      if factor * power * most_lines >= ceiling { return factor * power }
-    }
-
-    power *= 10
-  }
-}
-
-expect [1, 7, 60, 61, 571_900_000].map(spacing) == [1, 2, 10, 20, 100_000_000]
-
 fn marks(shot: Shot) -> List<Int> {
-  step = spacing(shot.camera.ceiling)
+  step = words.round_step(shot.camera.ceiling, most_lines)
   List.filled_by(shot.camera.ceiling / step, below => (below + 1) * step)
 }
 

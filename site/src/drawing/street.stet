@@ -9,7 +9,7 @@ import ./pen { Pen, crimson, line, tag }
 import ./ruler
 import ./shot { Shot }
 import ./sky
-import ./walkers
+import ./walkers { Walker }
 
 pub fn draw(pen: Pen, size: (F64, F64), before: Parade, after: Parade, march: March) {
   progress = march.progress
@@ -23,7 +23,7 @@ pub fn draw(pen: Pen, size: (F64, F64), before: Parade, after: Parade, march: Ma
   for walker in in_view {
     if walker.place > lit { continue }
     pen.global_alpha = walker.light(progress)
-    walker.draw_shadow(pen, shot, after.incomes[walker.place])
+    draw_change(pen, shot, walker, before.incomes[walker.place], after.incomes[walker.place])
   }
 
   pen.global_alpha = 1
@@ -36,6 +36,13 @@ pub fn draw(pen: Pen, size: (F64, F64), before: Parade, after: Parade, march: Ma
   if average <= lit {
     mark_average(pen, shot, walkers.x_of(shot, before, average, progress), after.incomes[average])
   }
+}
+
+// The taller of the two goes behind, so that both can be seen.
+fn draw_change(pen: Pen, shot: Shot, walker: Walker, before: Int, after: Int) {
+  if before > after { walker.draw_ghost(pen, shot, before) }
+  walker.draw_shadow(pen, shot, after)
+  if before < after { walker.draw_ghost(pen, shot, before) }
 }
 
 fn mark_average(pen: Pen, shot: Shot, x: F64, income: Int) {

@@ -62,6 +62,16 @@ pub fn Walker.draw_shadow(self, pen: Pen, shot: Shot, income: Int) {
   }
 }
 
+// The outline of the shadow that they had before the tax.
+pub fn Walker.draw_ghost(self, pen: Pen, shot: Shot, income: Int) {
+  height = shot.height_of(F64(income))
+  ghost = figure.standing(@outline else return, (@x, shot.ground), height)
+  figure.fill(pen, ghost, "rgb(255 246 224 / 0.16)")
+  pen.stroke_style = "rgb(255 246 224 / 0.8)"
+  pen.line_width = (height / 120.0).clamp(0.2, 1.5)
+  pen.stroke(ghost)
+}
+
 pub fn Walker.draw_body(self, pen: Pen, shot: Shot, is_lit: Bool) {
   height = shot.walker_height()
   color = if @is_average { "#ff6b8b" } else if is_lit { "#ffe6b8" } else { "#9c8fc4" }

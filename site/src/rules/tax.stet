@@ -118,3 +118,15 @@ fn pay_out(town: Parade, taxes: [Income], dividend: Int, leftover_cents: Int) ->
 
   Parade(incomes)
 }
+
+pub data Fortunes { gainers: Int = 0, losers: Int = 0 }
+
+pub fn fortunes(before: Parade, after: Parade) -> Fortunes {
+  var counted = Fortunes {}
+  for place, income in before.incomes {
+    if after.incomes[place] > income { counted.gainers += 1 }
+    if after.incomes[place] < income { counted.losers += 1 }
+  }
+
+  counted
+}

@@ -49,3 +49,9 @@ test "a dividend that the town can afford is paid exactly" (
   asked = incomes.sum() / incomes.size * percent / 100
   expect pay(incomes, :dividend(asked)).dividend == asked
 }
+
+test "someone on the mean neither gains nor loses" {
+  incomes: List<Income> = [0, 0, 100, 300]
+  after = pay(incomes, :tax(50)).after
+  expect fortunes(Parade(incomes), after) == Fortunes { gainers: 2, losers: 1 }
+}

@@ -36,6 +36,18 @@ pub fn multiple(ratio: F64) -> Text {
   "{ratio.round().to_int_clamped(0, max_people).with_commas()} times"
 }
 
+// The smallest of 1, 2, 5, 10, 20 and so on that reaches `limit` within `most_steps`.
+pub fn round_step(limit: Int, most_steps: Int) -> Int {
+  var power = 1
+  loop {
+    for factor in [1, 2, 5] {
+      if factor * power * most_steps >= limit { return factor * power }
+    }
+
+    power *= 10
+  }
+}
+
 // When a walker reaches the lamp, if the whole parade takes an hour and everyone has an equal turn.
 pub fn clock(place: Int, people: Int) -> Text {
   seconds = place * parade_minutes * 60 / people
@@ -47,4 +59,5 @@ expect [0, 5, 10_000, 10_050].map(money) == ["$0", "$0.05", "$100", "$100.50"]
 expect [50, 5_000_000, 150_000_000].map(short_money) == ["$0.50", "$50k", "$1.5M"]
 expect [0.0, 0.8575, 1.0].map(percent) == ["0%", "85.8%", "100%"]
 expect [0.4, 3.5, 2200.4].map(multiple) == ["40% of", "3.50 times", "2,200 times"]
+expect [0, 7, 60, 61, 5719].map(limit => round_step(limit, 6)) == [1, 2, 10, 20, 1000]
 expect [0, 343, 399].map(place => clock(place, 400)) == ["0:00", "51:27", "59:51"]

@@ -9,3 +9,5 @@ pub live town = Town(towns.millbrook)
 pub live people = @town.parade.people()
 pub live rate = @policy.rate_in(@town.parade)
 pub live payout = tax.redistribute(@town.parade, @rate)
+
+pub fn enact(chosen: Policy) { @policy = chosen }

@@ -1,4 +1,5 @@
 // Says in words what the picture is pointing at.
+import ../rules/parade { Income }
 import ../rules/words { money }
 import ../state/lesson
 import ../state/playback
@@ -15,10 +16,19 @@ view Walker(place: Int) {
     " · walker {(place + 1).with_commas()} of {lesson.people.with_commas()}"
   </p>
   <p class="muted">
-    if income == 0 {
+    if lesson.payout.pot > 0 {
+      <Sums before={lesson.town.parade.incomes[place]} after={income}/>
+    } else if income == 0 {
       "With no income, this walker casts no shadow."
     } else {
       "This shadow is {words.multiple(F64(income) / lesson.town.parade.mean())} the height of the mean."
     }
   </p>
+}
+
+view Sums(before: Income, after: Income) {
+  (paid, dividend) = (lesson.rate.tax_on(before), lesson.payout.dividend)
+
+  "{money(before)} (the outline) − {money(paid)} tax + {money(dividend)} dividend"
+  if after > before - paid + dividend { " + 1 leftover cent" }
 }

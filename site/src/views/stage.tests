@@ -1,7 +1,7 @@
 // The canvas is 480 pixels tall here, which leaves 388 for the shadows. Those stand for 1.9 times
 // the mean, which is $82,625 in Millbrook, and 1.03 times the income that's at the lamp.
 import test_tabs { open_tab }
-import ../helpers { crimson, has_shadow, ink }
+import ../helpers { crimson, has_shadow, ink, wall_color }
 
 with test_tabs
 
@@ -26,4 +26,19 @@ test "the last giants are drawn whole, and to one scale" {
   expect has_shadow(tab, 5.4 * million, ink)
   expect has_shadow(tab, 3.2 * million, ink, left: 0.3 * (2.7 + 1.6) * million)
   expect has_shadow(tab, 2.0 * million, ink, left: 0.3 * (2.7 + 3.2 + 1.0) * million)
+}
+
+test "a tax shortens a giant and lengthens the poor, while the camera stays put" {
+  tab = open_tab("/")
+  tab.type("Flat tax", "50")
+  expect has_shadow(tab, 388.0 * 2.741 / 5.719, ink)
+  tab.type("Walker at the lamp", "1")
+  expect has_shadow(tab, 388.0 * 43_375.0 / 161_236.0, ink)
+}
+
+test "a taxed giant leaves a pale outline at the old height" {
+  tab = open_tab("/")
+  tab.type("Flat tax", "50")
+  height = 388.0 * 5.4 / 5.719
+  expect wall_color(tab, height - 4.0).b > wall_color(tab, height + 4.0).b + 10
 }

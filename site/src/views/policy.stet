@@ -1,0 +1,88 @@
+// The two sliders, and the accounts that show where the money went.
+import ../rules/tax { Percent }
+import ../rules/words { exact_money, money }
+import ../state/lesson
+
+const most_dividend_notches = 200
+
+pub view PolicyPanel() {
+  <section class="policy panel">
+    <h2>"Tax it, and share it out"</h2>
+    <TaxSlider/>
+    <DividendSlider/>
+    <Accounts/>
+    <Moral/>
+  </section>
+}
+
+view TaxSlider() {
+  live shown = words.percent(lesson.rate.share())
+
+  <label>
+    <span class="setting">"Flat tax "<b>{@shown}</b></span>
+    <input
+      type="range"
+      aria-label="Flat tax"
+      aria-valuetext={@shown}
+      min="0"
+      max="100"
+      value={(lesson.rate.share() * 100.0).round().to_int_clamped(0, 100)}
+      on.input={lesson.enact(:tax(Percent.of(value) else return))}
+    />
+  </label>
+}
+
+// The slider counts in round sums, and its last notch is the first that takes the town's all.
+view DividendSlider() {
+  live most = lesson.town.parade.total().ceil_div(lesson.people)
+  live notch = words.round_step(@most, most_dividend_notches)
+  live shown = money(lesson.payout.dividend)
+  live asked = if lesson.policy is :dividend(cents) { Int(cents) } else { lesson.payout.dividend }
+
+  <label>
+    <span class="setting">"Equal dividend "<b>{@shown}</b></span>
+    <input
+      type="range"
+      aria-label="Equal dividend"
+      aria-valuetext={@shown}
+      min="0"
+      max={@most.ceil_div(@notch)}
+      value={@asked.ceil_div(@notch)}
+      on.input={lesson.enact(:dividend(value * @notch))}
+    />
+  </label>
+}
+
+view Accounts() {
+  live fortunes = tax.fortunes(lesson.town.parade, lesson.payout.after)
+
+  <dl class="accounts">
+    <div><dt>"Total before "</dt><dd>{exact_money(lesson.town.parade.total())}</dd></div>
+    <div><dt>"Total after "</dt><dd>{exact_money(lesson.payout.after.total())}</dd></div>
+    <div><dt>"Tax collected "</dt><dd>{exact_money(lesson.payout.pot)}</dd></div>
+    <div><dt>"Leftover cents "</dt><dd>{lesson.payout.leftover_cents.with_commas()}</dd></div>
+    <div><dt>"People who gain "</dt><dd>{@fortunes.gainers.with_commas()}</dd></div>
+    <div><dt>"People who lose "</dt><dd>{@fortunes.losers.with_commas()}</dd></div>
+  </dl>
+  <p class="muted rule">
+    "Each tax is rounded up to a cent. Cents that won't divide equally go one each to the last "
+    "walkers, so nobody changes place."
+  </p>
+}
+
+view Moral() {
+  live is_unmoved = lesson.payout.after.average_walker() == lesson.town.parade.average_walker()
+
+  <p class="moral">
+    if lesson.payout.pot == 0 {
+      "Drag either slider. All the tax is paid back out, so the other one follows."
+    } else if lesson.rate.part == lesson.rate.whole {
+      "Everything is shared, so everyone is within a cent of the mean."
+      if lesson.payout.leftover_cents > 0 { " Only those with a leftover cent reach it." }
+    } else if @is_unmoved {
+      "Shadows move toward the mean without crossing it, so the average walker arrives at the same time."
+    } else {
+      "Rounding to cents has tipped someone across the mean, which moves the average walker."
+    }
+  </p>
+}

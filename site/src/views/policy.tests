@@ -1,0 +1,39 @@
+import test_tabs { css, open_tab }
+
+with test_tabs
+
+test "the tax sets the dividend, and the total stays the same" {
+  tab = open_tab("/")
+  tab.type("Flat tax", "30")
+  expect tab.texts(css(".setting")) == ["Flat tax 30%", "Equal dividend $24,787.50"]
+  expect tab.value("Equal dividend") == "50"
+  expect tab.texts(css(".accounts div")) == [
+    "Total before $33,050,000.00",
+    "Total after $33,050,000.00",
+    "Tax collected $9,915,001.53",
+    "Leftover cents 153",
+    "People who gain 343",
+    "People who lose 57",
+  ]
+  expect tab.has_text(css(".moral"), "at the same time")
+}
+
+test "the dividend sets the tax" {
+  tab = open_tab("/")
+  tab.type("Equal dividend", "20")
+  expect tab.texts(css(".setting")) == ["Flat tax 12.1%", "Equal dividend $10,000"]
+  expect tab.value("Flat tax") == "12"
+  tab.press_in("Equal dividend", "right")
+  expect tab.texts(css(".setting")) == ["Flat tax 12.7%", "Equal dividend $10,500"]
+}
+
+test "the end of either slider makes everyone equal, and its start undoes that" {
+  tab = open_tab("/")
+  slider = each("Flat tax", "Equal dividend")
+  tab.press_in(slider, "end")
+  expect tab.texts(css(".setting")) == ["Flat tax 100%", "Equal dividend $82,625"]
+  expect tab.texts(css(".verdict strong")) == ["0:00"]
+  tab.press_in(slider, "home")
+  expect tab.texts(css(".setting")) == ["Flat tax 0%", "Equal dividend $0"]
+  expect tab.texts(css(".verdict strong")) == ["51:27"]
+}
