@@ -35,6 +35,6 @@ h2 { font-size: 1.25rem; font-weight: 500; color: #ffe9c2 }
 }
 
 .panel { background: var(--panel); border: 1px solid var(--edge); border-radius: 0.9rem }
-.theater { overflow: hidden }
+.panel :is(h2, p, dl) { margin-block-end: 0 }
 
 input[type="range"] { width: 100%; margin: 0; accent-color: var(--gold) }

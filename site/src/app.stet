@@ -1,7 +1,5 @@
-import ./views/caption { Caption }
 import ./views/policy { PolicyPanel }
-import ./views/stage { Stage }
-import ./views/timeline { Timeline }
+import ./views/theater { Theater }
 import ./views/verdict { Verdict }
 
 view Page() {
@@ -13,11 +11,7 @@ view Page() {
       </hgroup>
     </header>
     <div class="hall">
-      <section class="theater panel" aria-label="The parade">
-        <Stage/>
-        <Caption/>
-        <Timeline/>
-      </section>
+      <Theater/>
       <aside>
         <Verdict/>
         <PolicyPanel/>

@@ -34,12 +34,26 @@ fn leg(hem: F64, foot: F64) -> Text {
   "H{knee - 3.4} L{foot - 2.0} 4 Q{foot - 7.0} 3 {foot - 7.0} 0 H{foot + 2.4} L{knee + 3.4} {hem}"
 }
 
-// Moves an outline so that its soles are at `feet`, and its top is `height` above them.
-pub fn standing(shape: Path2D, feet: (F64, F64), height: F64) -> Path2D {
-  scale = height / outline_height
+// Moves an outline so that its soles are at `feet`, and its top is at `head`. How broad it is goes
+// by how far it rises, so leaning over doesn't make it look richer.
+pub fn leaning(shape: Path2D, feet: (F64, F64), head: (F64, F64)) -> Path2D {
+  (run, rise) = ((head.0 - feet.0) / outline_height, (feet.1 - head.1) / outline_height)
+  tilt = run.atan2(rise)
   placed = Path2D()
-  placed.add_path(shape, a: scale, b: 0, c: 0, d: -scale, e: feet.0, f: feet.1)
+  placed.add_path(
+    shape,
+    a: rise * tilt.cos(),
+    b: rise * tilt.sin(),
+    c: run,
+    d: -rise,
+    e: feet.0,
+    f: feet.1,
+  )
   placed
+}
+
+pub fn standing(shape: Path2D, feet: (F64, F64), height: F64) -> Path2D {
+  leaning(shape, feet, (feet.0, feet.1 - height))
 }
 
 pub fn fill(pen: Pen, shape: Path2D, color: Str) {

@@ -11,9 +11,17 @@ pub const gold = "#ffd166"
 // The average walker's shadow has this color wherever it's drawn.
 pub const crimson = "#b3123f"
 
-pub fn line(pen: Pen, from: (F64, F64), to: (F64, F64), color: Str, dash: F64 = 0.0) {
+pub fn line(
+  pen: Pen,
+  from: (F64, F64),
+  to: (F64, F64),
+  color: Str,
+  dash: F64 = 0.0,
+  width: F64 = 1.0,
+) {
   pen.stroke_style = color
-  pen.line_width = 1
+  pen.line_width = width
+  pen.line_cap = :round
   pen.set_line_dash([dash, dash])
   trace_points(pen, [from, to])
   pen.stroke()

@@ -25,8 +25,10 @@ pub fn short_money(cents: Int) -> Text {
   money(cents)
 }
 
+// Has one decimal, or three where one would make "almost all" read as all, or "a few" as none.
 pub fn percent(share: F64) -> Text {
-  "{(share * 100.0).round_to(6).to_fixed(1)}%".replace(".0%", "%")
+  places = if 0.001 <= share <= 0.999 { 1 } else { 3 }
+  "{(share * 100.0).round_to(6).round_to(places)}%".replace(".0%", "%")
 }
 
 // Goes before the thing that's compared with, as in "3.50 times" or "40% of".
@@ -57,7 +59,10 @@ pub fn clock(place: Int, people: Int) -> Text {
 expect exact_money(123_456_700) == "$1,234,567.00"
 expect [0, 5, 10_000, 10_050].map(money) == ["$0", "$0.05", "$100", "$100.50"]
 expect [50, 5_000_000, 150_000_000].map(short_money) == ["$0.50", "$50k", "$1.5M"]
-expect [0.0, 0.8575, 1.0].map(percent) == ["0%", "85.8%", "100%"]
+
+expect [0.0, 0.00001, 0.8575, 0.9999, 1.0].map(percent)
+  == ["0%", "0.001%", "85.8%", "99.99%", "100%"]
+
 expect [0.4, 3.5, 2200.4].map(multiple) == ["40% of", "3.50 times", "2,200 times"]
 expect [0, 7, 60, 61, 5719].map(limit => round_step(limit, 6)) == [1, 2, 10, 20, 1000]
 expect [0, 343, 399].map(place => clock(place, 400)) == ["0:00", "51:27", "59:51"]

@@ -1,11 +1,18 @@
 // Says in words what the picture is pointing at.
 import ../rules/parade { Income }
-import ../rules/words { money }
+import ../rules/shares
+import ../rules/words { money, percent }
 import ../state/lesson
 import ../state/playback
+import ../state/scene
 
 pub view Caption() {
-  <div class="caption"><Walker place={playback.place}/></div>
+  <div class="caption">
+    match scene.shown {
+      :street => <Walker place={playback.place}/>
+      :curve => <Holdings count={playback.place + 1}/>
+    }
+  </div>
 }
 
 view Walker(place: Int) {
@@ -31,4 +38,27 @@ view Sums(before: Income, after: Income) {
 
   "{money(before)} (the outline) − {money(paid)} tax + {money(dividend)} dividend"
   if after > before - paid + dividend { " + 1 leftover cent" }
+}
+
+view Holdings(count: Int) {
+  (held, others) = (shares.of_first(lesson.payout.after, count), lesson.people - count)
+
+  if others == 0 {
+    <p>
+      <strong>
+        "End to end, the shadows come to the town's {money(lesson.payout.after.total())}."
+      </strong>
+    </p>
+    <p class="muted">"Move back along the curve to see who holds what share."</p>
+  } else {
+    poorest = percent(F64(count) / F64(lesson.people))
+    <p><strong>"The poorest {poorest} hold {percent(held)} of the income."</strong></p>
+    <p class="muted">
+      if others == 1 {
+        "The last walker holds {percent(1.0 - held)}."
+      } else {
+        "The other {others.with_commas()} of {lesson.people.with_commas()} hold {percent(1.0 - held)}."
+      }
+    </p>
+  }
 }

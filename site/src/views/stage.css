@@ -1,5 +1,1 @@
-canvas {
-  display: block;
-  width: 100%;
-  height: max(20rem, 100svh - 20rem);
-}
+canvas { position: absolute; width: 100%; height: 100% }

@@ -1,9 +1,11 @@
 // The canvas, which is painted again whenever something that it shows has changed.
 import browser
+import ../drawing/curve
 import ../drawing/pen { Pen }
 import ../drawing/street
 import ../state/lesson
 import ../state/playback
+import ../state/scene
 
 pub view Stage() {
   var canvas: HTMLCanvasElement? = none
@@ -16,18 +18,19 @@ pub view Stage() {
   }
 
   task paint {
-    restart on @size, playback.now, lesson.town.census, lesson.policy
+    restart on @size, playback.now, lesson.town.census, lesson.policy, scene.shown, scene.laid
 
     surface = @canvas else return
     pen = fresh_pen(surface, @size) else return
-    street.draw(pen, @size, lesson.town.parade, lesson.payout.after, playback.now)
+    before = lesson.town.parade
+    after = lesson.payout.after
+    match scene.shown {
+      :street => street.draw(pen, @size, before, after, playback.now)
+      :curve => curve.draw(pen, @size, before, after, playback.place, scene.laid)
+    }
   }
 
-  <canvas
-    role="img"
-    aria-label="The residents and their shadows"
-    on.mount={watch(element)}
-  ></canvas>
+  <canvas role="img" aria-label={scene.shown.description} on.mount={watch(element)}></canvas>
 }
 
 fn size_of(canvas: HTMLCanvasElement) -> (F64, F64) {

@@ -1,28 +1,28 @@
-// The canvas is 480 pixels tall here, which leaves 388 for the shadows. Those stand for 1.9 times
-// the mean, which is $82,625 in Millbrook, and 1.03 times the income that's at the lamp.
+// The room for shadows stands for 1.9 times the mean, which is $82,625 in Millbrook, plus 1.03
+// times the income that's at the lamp.
 import test_tabs { open_tab }
-import ../helpers { crimson, has_shadow, ink, wall_color }
+import ../helpers { colors_around, crimson, has_shadow, ink }
 
 with test_tabs
 
 test "a shadow is as tall as its income" {
   tab = open_tab("/")
   tab.type("Walker at the lamp", "201")
-  expect has_shadow(tab, 388.0 * 36_531.0 / 194_614.0, ink)
+  expect has_shadow(tab, 36_531.0 / 194_614.0, ink)
 }
 
 test "the average walker's shadow is the marked one" {
   tab = open_tab("/")
   tab.type("Walker at the lamp", "343")
-  expect has_shadow(tab, 388.0 * 82_444.0 / 241_905.0, ink)
+  expect has_shadow(tab, 82_444.0 / 241_905.0, ink)
   tab.type("Walker at the lamp", "344")
-  expect has_shadow(tab, 388.0 * 83_600.0 / 243_096.0, crimson)
+  expect has_shadow(tab, 83_600.0 / 243_096.0, crimson)
 }
 
 test "the last giants are drawn whole, and to one scale" {
   tab = open_tab("/")
   tab.type("Walker at the lamp", "400")
-  million = 388.0 / 5.719
+  million = 1.0 / 5.719
   expect has_shadow(tab, 5.4 * million, ink)
   expect has_shadow(tab, 3.2 * million, ink, left: 0.3 * (2.7 + 1.6) * million)
   expect has_shadow(tab, 2.0 * million, ink, left: 0.3 * (2.7 + 3.2 + 1.0) * million)
@@ -31,14 +31,14 @@ test "the last giants are drawn whole, and to one scale" {
 test "a tax shortens a giant and lengthens the poor, while the camera stays put" {
   tab = open_tab("/")
   tab.type("Flat tax", "50")
-  expect has_shadow(tab, 388.0 * 2.741 / 5.719, ink)
+  expect has_shadow(tab, 2.741 / 5.719, ink)
   tab.type("Walker at the lamp", "1")
-  expect has_shadow(tab, 388.0 * 43_375.0 / 161_236.0, ink)
+  expect has_shadow(tab, 43_375.0 / 161_236.0, ink)
 }
 
 test "a taxed giant leaves a pale outline at the old height" {
   tab = open_tab("/")
   tab.type("Flat tax", "50")
-  height = 388.0 * 5.4 / 5.719
-  expect wall_color(tab, height - 4.0).b > wall_color(tab, height + 4.0).b + 10
+  (below, above) = colors_around(tab, 5.4 / 5.719)
+  expect below.b > above.b + 10
 }

@@ -1,0 +1,137 @@
+// The shadows lying end to end, which makes the Lorenz curve. Each one goes one person along and
+// its own income up.
+import browser
+import ../rules/camera { ease }
+import ../rules/parade { Parade }
+import ../rules/shares
+import ./figure
+import ./pen { Pen, cream, crimson, disc, ink, label, line, polygon, tag, trace_points }
+import ./plot { Plot }
+
+// A curve of more pieces than this would look no smoother.
+const most_pieces = 1000
+
+// A shadow that rises fewer pixels than this is drawn as a plain stroke.
+const shortest_figure = 9.0
+
+const faint_ink = "rgb(23 16 41 / 0.7)"
+
+// One shadow, or in a large town a run of neighbors' shadows that ends at `place`.
+data Piece { place: Int, is_single: Bool, feet: (F64, F64), head: (F64, F64) }
+
+// As `laid` goes from 0 to 1, the shadows stand side by side, climb onto each other's heads, and
+// lean over until they touch.
+pub fn draw(pen: Pen, size: (F64, F64), before: Parade, after: Parade, place: Int, laid: F64) {
+  plot = Plot(size)
+  (stacked, leaned) = (ease((laid - 0.2) / 0.55).powi(3), ease((laid - 0.75) / 0.25))
+  plot.draw_frame(pen, leaned)
+  plot.label_fifths(pen, after)
+
+  pen.global_alpha = leaned
+  polygon(pen, points(plot, after), "rgb(120 50 80 / 0.16)")
+  draw_equality(pen, plot)
+  if before.incomes != after.incomes { draw_untaxed(pen, plot, before) }
+
+  pen.global_alpha = 1
+  draw_pieces(pen, pieces(plot, after, stacked, leaned), after.average_walker())
+
+  pen.global_alpha = leaned
+  mark_average(pen, plot, after, size.0)
+  mark_first(pen, plot, after, place + 1)
+  pen.global_alpha = 1
+}
+
+// The head counts at which the curve is cut into pieces. The last hundred walkers always get one
+// each, since that's where it bends most.
+fn cuts(people: Int) -> List<Int> {
+  var counts: List<Int> = [0], count = 0
+  while count < people {
+    count += (people - 100 - count).clamp(1, people.ceil_div(most_pieces))
+    counts.push(count)
+  }
+
+  counts
+}
+
+fn point_after(plot: Plot, parade: Parade, count: Int) -> (F64, F64) {
+  plot.point(F64(count) / F64(parade.people()), shares.of_first(parade, count))
+}
+
+fn points(plot: Plot, parade: Parade) -> List<(F64, F64)> {
+  cuts(parade.people()).map(count => point_after(plot, parade, count))
+}
+
+// The camera pulls back as the stack grows, so that the last head is always at the top.
+fn pieces(plot: Plot, parade: Parade, stacked: F64, leaned: F64) -> List<Piece> {
+  (counts, people) = (cuts(parade.people()), F64(parade.people()))
+  ceiling = 1.0 - (1.0 - stacked) * shares.of_first(parade, parade.people() - 1)
+  List.filled_by(counts.size - 1, at => {
+    (from, to) = (counts[at], counts[at + 1])
+    (middle, lean) = (F64(from + to) / 2.0 / people, leaned * F64(to - from) / 2.0 / people)
+    low = stacked * shares.of_first(parade, from)
+    high = shares.of_first(parade, to) - (1.0 - stacked) * shares.of_first(parade, to - 1)
+    Piece {
+      place: to - 1,
+      is_single: to == from + 1,
+      feet: plot.point(middle - lean, low / ceiling),
+      head: plot.point(middle + lean, high / ceiling),
+    }
+  })
+}
+
+fn Piece.is_figure(self) -> Bool { @is_single and @feet.1 - @head.1 >= shortest_figure }
+
+// The short ones share a path, so that there are no seams between them.
+fn draw_pieces(pen: Pen, all: [Piece], average: Int) {
+  pen.begin_path()
+  for piece in all {
+    if piece.is_figure() { continue }
+    pen.move_to(piece.feet.0, piece.feet.1)
+    pen.line_to(piece.head.0, piece.head.1)
+  }
+
+  pen.stroke_style = ink
+  pen.line_width = 3.5
+  pen.line_cap = :round
+  pen.stroke()
+
+  for piece in all.filter(it => it.is_figure()) {
+    shape = figure.leaning(figure.outline(piece.place, 0.0), piece.feet, piece.head)
+    figure.fill(pen, shape, if piece.place == average { crimson } else { ink })
+  }
+}
+
+fn draw_equality(pen: Pen, plot: Plot) {
+  line(pen, plot.point(0.0, 0.0), plot.point(1.0, 1.0), faint_ink, dash: 5.0)
+  (x, y) = (plot.left + 14.0, plot.top + 20.0)
+  line(pen, (x, y), (x + 26.0, y), faint_ink, dash: 5.0)
+  label(pen, "If all were equal", x + 34.0, y, ink)
+}
+
+fn draw_untaxed(pen: Pen, plot: Plot, before: Parade) {
+  pen.stroke_style = "white"
+  pen.line_width = 2.5
+  trace_points(pen, points(plot, before))
+  pen.stroke()
+
+  (x, y) = (plot.left + 14.0, plot.top + 42.0)
+  line(pen, (x, y), (x + 26.0, y), "white", width: 2.5)
+  label(pen, "Before the tax", x + 34.0, y, ink)
+}
+
+fn mark_average(pen: Pen, plot: Plot, parade: Parade, right_edge: F64) {
+  along = (F64(parade.average_walker()) + 0.5) / F64(parade.people())
+  (x, y) = plot.point(along, shares.below(parade, along))
+  line(pen, (x, y), (x - 30.0, y - 50.0), crimson)
+  disc(pen, x, y, 4.0, crimson)
+  tag(pen, "The average walker", x - 70.0, y - 56.0, crimson, right_edge)
+}
+
+// Shows how much the poorest `count` walkers hold.
+fn mark_first(pen: Pen, plot: Plot, parade: Parade, count: Int) {
+  (x, y) = point_after(plot, parade, count)
+  line(pen, (plot.left, y), (x, y), faint_ink)
+  line(pen, (x, plot.top + plot.height), (x, y), faint_ink)
+  disc(pen, x, y, 6.0, ink)
+  disc(pen, x, y, 4.0, cream)
+}

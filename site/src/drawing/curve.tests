@@ -1,0 +1,25 @@
+import ../rules/parade { Income }
+
+const square = Plot { left: 0.0, top: 0.0, width: 100.0, height: 100.0 }
+
+test "side by side, the shadows stand on the ground and the tallest fills the plot" {
+  standing = pieces(square, Parade([0, 100, 300, 400]), 0.0, 0.0)
+  expect standing.all(piece => piece.feet == (piece.head.0, 100.0))
+  expect standing.map(piece => piece.head.1) == [100.0, 75.0, 25.0, 0.0]
+}
+
+test "end to end, each shadow rises by its share" {
+  lying = pieces(square, Parade([0, 100, 300, 400]), 1.0, 1.0)
+  expect lying.map(piece => piece.head) == [(25.0, 100.0), (50.0, 87.5), (75.0, 50.0), (100.0, 0.0)]
+}
+
+test "in a town of any size, each piece begins where the last one ended" {
+  people = each(1, 99, 1001, 100_000)
+  var end = (0.0, 100.0)
+  for piece in pieces(square, Parade(List.filled_by(people, place => Income(place))), 1.0, 1.0) {
+    expect (piece.feet.0 - end.0).hypot(piece.feet.1 - end.1) < 1e-9
+    end = piece.head
+  }
+
+  expect (end.0 - 100.0).hypot(end.1) < 1e-9
+}
