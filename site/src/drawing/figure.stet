@@ -18,7 +18,7 @@ table Costume | hem: F64 | flare: F64 | hat: Str {
 
 // `look` is any number, which chooses the costume. `steps` is how far they've walked.
 pub fn outline(look: Int, steps: F64) -> Path2D {
-  costume = Costume.all[(look + look / 3 * 2).floor_mod(Costume.all.size)]
+  costume = Costume.all[(2 * look + look / 5 + 3).floor_mod(Costume.all.size)]
   stride = 0.35 + 0.65 * (steps * pi + F64(look)).sin().abs()
   (hem, flare, hand) = (costume.hem, costume.flare, 8.0 + 5.0 * stride)
   head = "M2.6 82 Q5.4 85 5.4 88 {costume.hat} L-5.4 89 L-7.2 87 L-5.4 86 Q-5.4 82.5 -2.4 82.5"
