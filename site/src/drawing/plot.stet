@@ -19,6 +19,8 @@ pub fn Plot.point(self, people: F64, income: F64) -> (F64, F64) {
   (@left + people * @width, @top + (1.0 - income) * @height)
 }
 
+pub fn Plot.people_at(self, x: F64) -> F64 { (x - @left) / @width }
+
 // The scale is only true once the shadows are stacked, so it has an opacity of its own.
 pub fn Plot.draw_frame(self, pen: Pen, scale_opacity: F64) {
   (x, y) = @point(1.0, 0.0)

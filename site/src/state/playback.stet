@@ -25,7 +25,17 @@ pub fn play_or_pause() {
 
 pub fn set_speed(chosen: Speed) { @speed = chosen }
 
-pub fn settle() { @now.settle(lesson.payout.after) }
+fn settle() { @now.settle(lesson.payout.after) }
+
+// Drags the line by hand, which may leave it between two walkers until `let_go`.
+pub fn pull(walkers: F64) {
+  @now.progress = (@now.progress + walkers).clamp(0.0, F64(lesson.people - 1))
+  @now.motion = :still
+}
+
+pub fn let_go() {
+  if @now.motion == :still { settle() }
+}
 
 pub fn jump_to(target: Int) { @now = March { progress: F64(target) } }
 

@@ -1,15 +1,20 @@
 // The canvas, which is painted again whenever something that it shows has changed.
 import browser
+import extra/gestures
 import ../drawing/curve
 import ../drawing/pen { Pen }
+import ../drawing/plot { Plot }
 import ../drawing/street
 import ../state/lesson
 import ../state/playback
 import ../state/scene
 
+const pixels_per_walker = 50.0
+
 pub view Stage() {
   var canvas: HTMLCanvasElement? = none
   var size = (0.0, 0.0)
+  var pointers = gestures.Pointers.new()
 
   fn watch(element: HTMLCanvasElement) {
     @canvas = element
@@ -30,7 +35,33 @@ pub view Stage() {
     }
   }
 
-  <canvas role="img" aria-label={scene.shown.description} on.mount={watch(element)}></canvas>
+  <canvas
+    role="img"
+    aria-label={scene.shown.description}
+    on.mount={watch(element)}
+    on.pointerdown={@pointers.press(event)}
+    on.pointermove={if @pointers.move(event) is some(motion) { drag(motion, @size) }}
+    on.pointerup={
+      if @pointers.lift(event) and scene.shown == :curve { point_at_curve(event.x, @size) }
+      playback.let_go()
+    }
+    on.pointercancel={
+      @pointers.cancel(event)
+      playback.let_go()
+    }
+  ></canvas>
+}
+
+fn drag(motion: gestures.Motion, size: (F64, F64)) {
+  match scene.shown {
+    :street => playback.pull(-motion.dx / pixels_per_walker)
+    :curve => point_at_curve(motion.x, size)
+  }
+}
+
+fn point_at_curve(x: F64, size: (F64, F64)) {
+  count = Plot(size).people_at(x) * F64(lesson.people)
+  playback.jump_to(count.round().to_int_clamped(1, lesson.people) - 1)
 }
 
 fn size_of(canvas: HTMLCanvasElement) -> (F64, F64) {

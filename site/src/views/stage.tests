@@ -1,6 +1,6 @@
 // The room for shadows stands for 1.9 times the mean, which is $82,625 in Millbrook, plus 1.03
 // times the income that's at the lamp.
-import test_tabs { open_tab }
+import test_tabs { css, open_tab, wait }
 import ../helpers { colors_around, crimson, has_shadow, ink }
 
 with test_tabs
@@ -41,4 +41,38 @@ test "a taxed giant leaves a pale outline at the old height" {
   tab.type("Flat tax", "50")
   (below, above) = colors_around(tab, 5.4 / 5.719)
   expect below.b > above.b + 10
+}
+
+test "dragging the street pulls the line back, and it stays where it's let go" {
+  tab = open_tab("/")
+  tab.point_at(css("canvas"), 100.0, 200.0)
+  tab.pointer_down()
+  tab.point_at(css("canvas"), 260.0, 200.0)
+  tab.pointer_up()
+  tab.point_at(css("canvas"), 600.0, 200.0)
+  expect tab.value("Walker at the lamp") == "397"
+}
+
+test "a touch that's interrupted leaves a walker fully lit at the lamp" {
+  tab = open_tab("/")
+  tab.set_frame_rate(10)
+  tab.finger_down(css("canvas"), 100.0, 200.0)
+  tab.finger_move(css("canvas"), 168.0, 200.0)
+  tab.cancel_touch()
+  wait(1s)
+  expect tab.value("Walker at the lamp") == "399"
+  expect has_shadow(tab, 3.2 / 3.453, ink)
+}
+
+test "a click on the curve reads it there, and a drag past its edge stops at the poorest" {
+  tab = open_tab("/")
+  tab.click("End to end")
+  box = tab.bounding_box(css("canvas"))
+  tab.point_at(css("canvas"), Plot((box.width, box.height)).point(0.75, 0.0).0, 200.0)
+  tab.pointer_down()
+  tab.pointer_up()
+  expect tab.texts(css(".caption strong")) == ["The poorest 75% hold 27.3% of the income."]
+  tab.pointer_down()
+  tab.point_at(css("canvas"), 2.0, 200.0)
+  expect tab.value("Walker at the lamp") == "1"
 }
