@@ -1,5 +1,8 @@
+import widgets/toasts
+import ./state/lesson
 import ./views/policy { PolicyPanel }
 import ./views/theater { Theater }
+import ./views/town_bar { TownBar }
 import ./views/verdict { Verdict }
 
 view Page() {
@@ -9,7 +12,13 @@ view Page() {
         <h1>"The Shadow Parade"</h1>
         <p>"A town files past a lamp, poorest first, with shadows as tall as their incomes."</p>
       </hgroup>
+      <TownBar/>
     </header>
+    if lesson.has_broken_link {
+      <p class="alert warning" role="alert">
+        "The town in this link couldn't be read, so here is {lesson.town.census.name}."
+      </p>
+    }
     <div class="hall">
       <Theater/>
       <aside>
@@ -17,5 +26,6 @@ view Page() {
         <PolicyPanel/>
       </aside>
     </div>
+    <toasts.ToastList/>
   </main>
 }

@@ -9,8 +9,7 @@ pub table Speed | label: Str | factor: F64 {
   hurry         | "Hurry"    | 2.5
 }
 
-// The page opens on the end of the parade, where the tax has the most to show.
-pub var now = March { progress: F64(lesson.people - 1) }
+pub var now = March { progress: 0.0 }
 pub var speed = Speed.march
 
 pub live place = place_at(@now.progress, lesson.payout.after)
@@ -44,6 +43,13 @@ pub fn glide_to(target: Int) {
 }
 
 pub fn prefers_stillness() -> Bool { Window.matches_media("(prefers-reduced-motion: reduce)") }
+
+// The end of the parade is where the whole town can be seen.
+task open_each_town_at_its_end {
+  restart on lesson.town.census
+
+  jump_to(lesson.people - 1)
+}
 
 task move {
   run while @now.motion != :still

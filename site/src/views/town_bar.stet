@@ -1,0 +1,41 @@
+// Choosing, inventing and sharing a town.
+import browser
+import icons { Icon }
+import widgets/toasts
+import ../rules/towns
+import ../state/lesson
+
+pub view TownBar() {
+  <div class="town-bar">
+    <TownChoice/>
+    <button on.click={lesson.visit(towns.invent(Random.below(1_000_000_000)))}>
+      <Icon name={icons.dices}/>"Invent a town"
+    </button>
+    <button class="ghost" on.click={copy_link()}><Icon name={icons.link}/>"Copy link"</button>
+  </div>
+}
+
+view TownChoice() {
+  live known = towns.samples
+  live choices = if @known.has(lesson.town.census) { @known } else { @known + [lesson.town.census] }
+
+  <select
+    aria-label="Town"
+    value={@choices.find(lesson.town.census) else 0}
+    on.change={lesson.visit(@choices[value])}
+  >
+    for position, choice in @choices key position {
+      <option value={position}>{choice.name}</option>
+    }
+  </select>
+}
+
+action copy_link() {
+  skip if running
+
+  if await Clipboard.write(window.location.href) {
+    toasts.show("Copied a link to {lesson.town.census.name}.", kind: :success)
+  } else {
+    toasts.show("This browser wouldn't copy it. The address bar has the same link.", kind: :warning)
+  }
+}

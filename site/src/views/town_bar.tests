@@ -1,0 +1,47 @@
+import test_tabs { css, open_tab, wait }
+
+with test_tabs
+
+test "another town starts untaxed and at rest, even in the middle of a march or a glide" {
+  tab = open_tab("/")
+  tab.set_frame_rate(4)
+  tab.type("Equal dividend", "160")
+  tab.click(each("Start the parade", "Average"))
+  wait(1s)
+  tab.type("Town", "Upside Downs")
+  wait(2s)
+  expect tab.texts(css(".setting")) == ["Flat tax 0%", "Equal dividend $0"]
+  expect tab.texts(css(".verdict strong")) == ["12:00"]
+  expect tab.value("Walker at the lamp") == "30"
+}
+
+test "a larger town opens on its own last walker" {
+  tab = open_tab("/")
+  tab.type("Town", "Unicorn Valley")
+  expect tab.value("Walker at the lamp") == "10000"
+}
+
+test "an invented town can be shared by its link, and Back undoes the next one" {
+  tab = open_tab("/")
+  first = tab.texts(css(".reason"))
+  tab.click("Invent a town")
+  invented = tab.texts(css(".reason"))
+  expect invented != first
+
+  tab.click("Copy link")
+  expect (tab.copied() else "").ends_with(tab.address())
+  expect open_tab(tab.address(), browser: "student").texts(css(".reason")) == invented
+
+  tab.click("Invent a town")
+  expect tab.texts(css(".reason")) != invented
+  tab.back()
+  expect tab.texts(css(".reason")) == invented
+}
+
+test "a broken link says so, until a town is chosen" {
+  tab = open_tab("/#%7B%22name")
+  expect tab.texts(css(".alert"))
+    == ["The town in this link couldn't be read, so here is Millbrook."]
+  tab.type("Town", "Fairhaven")
+  expect tab.count(css(".alert")) == 0
+}
