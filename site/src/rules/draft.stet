@@ -1,0 +1,125 @@
+// A census while it's being typed, when any of it may be blank or wrong.
+import fields
+import unicode
+import ./census { Bracket, Census, HeadCount, Name, max_brackets, max_name_length }
+import ./parade { Income, cents_per_dollar, max_income, max_people }
+import ./words { money }
+
+pub data Row { id: Int, name: Text = "", people: Text = "", from: Text = "", to: Text = "" }
+pub Row is fields.Fields
+
+pub type Field = name | people | from | to
+
+pub data Draft { name: Text, rows: List<Row> }
+
+// `cell` is the id of the row to mend, and its field.
+pub data Problem { message: Text, cell: (Int, Field)? = none }
+
+pub fn Row.text(self, field: Field) -> edit Text {
+  match field {
+    :name => @name
+    :people => @people
+    :from => @from
+    :to => @to
+  }
+}
+
+pub fn Draft.of(town: Census) -> Draft {
+  var rows = List<Row>()
+  for id, bracket in town.brackets {
+    to = if bracket.to == bracket.from { "" } else { money(bracket.to) }
+    people = bracket.people.with_commas()
+    rows.push(Row { id, name: bracket.name, people, from: money(bracket.from), to })
+  }
+
+  Draft { name: town.name, rows }
+}
+
+pub fn Draft.blank() -> Draft { Draft { name: "", rows: [Row { id: 0 }] } }
+
+pub fn Draft.add_row(edit self) {
+  last_id = @rows.map(row => row.id).max() else -1
+  @rows.push(Row { id: last_id + 1 })
+}
+
+// Fails with the first problem. A row that's all blank is passed over.
+pub fn Draft.to_census(self) -> Census {
+  name = read_name(@name, "Our town") else fail Problem { message: "The town's name {too_long}" }
+  var brackets = List<Bracket>()
+  for position, row in @rows {
+    if Field.all.all(field => row.text(field).is_blank()) { continue }
+    brackets.push(row.to_bracket(position + 1))
+  }
+
+  people = brackets.sum(bracket => bracket.people)
+  if people == 0 {
+    fail Problem { message: "A parade needs at least one person. Fill in a bracket." }
+  }
+
+  if people > max_people {
+    fail Problem { message: "That's {people.with_commas()} people. {too_many}" }
+  }
+
+  if brackets.size > max_brackets {
+    fail Problem { message: "A town can have up to {max_brackets} brackets." }
+  }
+
+  Census { name, brackets }
+}
+
+const too_long = "can have up to {max_name_length} characters."
+
+const too_many =
+  "A town holds up to {max_people.with_commas()}, so divide every head count by the same number."
+
+const not_money = "must be a sum from $0 to {money(max_income)}, such as 25,000."
+
+fn Row.to_bracket(self, number: Int) -> Bracket {
+  name =
+    read_name(@name, "Bracket {number}") else fail @problem(number, :name, "The name {too_long}")
+  count = read_whole(@people) else 0
+  if count == 0 {
+    fail @problem(number, :people, "People must be a whole number, 1 or more.")
+  }
+
+  people = HeadCount.of(count) else fail @problem(number, :people, too_many)
+
+  from = read_money(@from) else fail @problem(number, :from, "The lowest income {not_money}")
+  if @to.is_blank() { return Bracket { name, people, from, to: from } }
+  to = read_money(@to) else fail @problem(number, :to, "The highest income {not_money}")
+  if to < from {
+    fail @problem(number, :to, "The highest income is below the lowest.")
+  }
+
+  Bracket { name, people, from, to }
+}
+
+fn Row.problem(self, number: Int, field: Field, message: Str) -> Problem {
+  Problem { message: "Row {number}: {message}", cell: (@id, field) }
+}
+
+fn read_name(typed: Str, if_blank: Str) -> Name? {
+  name = unicode.trim(typed)
+  Name.of(if name.is_blank() { if_blank } else { name })
+}
+
+// Commas may only come between thousands, since "12,50" may well mean twelve and a half.
+fn read_whole(typed: Str) -> Int? {
+  groups = unicode.trim(typed).split(',').list()
+  if groups.size > 1 and not (1 <= groups[0].size <= 3 and groups[1..].all(it => it.size == 3)) {
+    return none
+  }
+
+  groups.join("").parse_digits(10)
+}
+
+fn read_money(typed: Str) -> Income? {
+  text = unicode.trim(typed)
+  (whole, fraction) = (text.strip_prefix("$") else text).cut('.')
+  decimals = fraction else ""
+  if decimals.size > 2 { return none }
+  cents = try (decimals + "00")[..2].parse_digits(10)
+  dollars = try read_whole(whole)
+  if dollars > max_income / cents_per_dollar { return none }
+  Income.of(dollars * cents_per_dollar + cents)
+}

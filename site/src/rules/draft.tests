@@ -1,0 +1,47 @@
+import ./towns
+
+fn complaint(rows: List<Row>) -> Text {
+  _ = Draft { name: "Test", rows }.to_census() catch problem { return problem.message }
+  ""
+}
+
+test "sums are read as people write them" {
+  expect read_money(" $25,000 ") == 2_500_000
+  expect read_money("1234.5") == 123_450
+  expect read_money("0.07") == 7
+  expect read_money("1,000,000,000") == max_income
+}
+
+test "a sum that's unclear or out of range is refused" {
+  typed = each("", "12,50", "25.000", "-5", "1e3", "25k", "1.é", "1,000,000,000.01", "9".repeat(30))
+  expect read_money(typed) is none
+}
+
+test "every sum reads back as it's written" (cents: Income) {
+  expect read_money(money(cents)) == cents
+}
+
+test "a town that's opened and saved is unchanged" (seed: Int) {
+  for town in towns.samples + [towns.invent(seed)] { expect Draft.of(town).to_census() == town }
+}
+
+test "blank rows are passed over, and blank names and upper ends are filled in" {
+  draft = Draft { name: " ", rows: [Row { id: 0 }, Row { id: 1, people: "3", from: "5" }] }
+  bracket = Bracket { name: "Bracket 2", people: 3, from: 500, to: 500 }
+  expect draft.to_census() == Census { name: "Our town", brackets: [bracket] }
+}
+
+test "each mistake is named" {
+  good = Row { id: 0, people: "60,000", from: "5" }
+  expect complaint([good]) == ""
+  expect complaint([]).starts_with("A parade needs at least one person.")
+  expect complaint([good, good]).starts_with("That's 120,000 people.")
+  expect complaint([good, Row { ..good, people: "2.5" }]).starts_with("Row 2: People must be")
+  expect complaint([Row { ..good, people: "100001" }]).starts_with("Row 1: A town holds up to")
+  expect complaint([Row { ..good, from: "" }]).starts_with("Row 1: The lowest income must be")
+  expect complaint([Row { ..good, to: "4" }]) == "Row 1: The highest income is below the lowest."
+  expect complaint([Row { ..good, name: "é".repeat(41) }]).starts_with("Row 1: The name can have")
+  expect complaint(List.filled(41, Row { ..good, people: "1" })).ends_with("up to 40 brackets.")
+}
+
+test "nothing that's typed can cause a panic" (rows: List<Row>) { _ = complaint(rows) }
