@@ -11,7 +11,16 @@
   --rose: #ff7c98;
 }
 
-html, body, main.dark { background: var(--night) }
+/* The look's grays give way to the indigo of the night. */
+:root, .dark {
+  --background: var(--night);
+  --card: var(--panel);
+  --popover: var(--panel);
+  --border: var(--edge);
+  --secondary: #2b2644;
+  --muted: #2b2644;
+  --accent: #373156;
+}
 
 main {
   display: grid;

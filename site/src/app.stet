@@ -1,3 +1,4 @@
+import widgets/dialog
 import widgets/toasts
 import ./state/lesson
 import ./views/policy { PolicyPanel }
@@ -26,6 +27,7 @@ view Page() {
         <PolicyPanel/>
       </aside>
     </div>
+    <dialog.ConfirmDialog/>
     <toasts.ToastList/>
   </main>
 }

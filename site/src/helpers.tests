@@ -1,4 +1,4 @@
-// Ways for the page tests to read the canvas.
+// Ways for the page tests to read the canvas, and to enter a town.
 import test_tabs { BrowserTab, TestColor, css }
 
 pub const ink = TestColor { r: 0x17, g: 0x10, b: 0x29, a: 255 }
@@ -24,4 +24,19 @@ pub fn plot_color(tab: BrowserTab, people: F64, income: F64) -> TestColor {
   height = box.height - 92.0
   (x, y) = (56.0 + people * (box.width - 56.0 - 0.12 * height), 36.0 + (1.0 - income) * height)
   tab.color_at(css("canvas"), x, y)
+}
+
+// Each bracket is a head count, a lowest income and a highest.
+pub fn enter_town(tab: BrowserTab, name: Str, brackets: [(Str, Str, Str)]) {
+  tab.click("Edit the town")
+  tab.click("Start from nothing")
+  tab.type("Town name", name)
+  for position, (people, from, to) in brackets {
+    if position > 0 { tab.click("Add a bracket") }
+    tab.type("People, row {position + 1}", people)
+    tab.type("Lowest income, row {position + 1}", from)
+    tab.type("Highest income, row {position + 1}", to)
+  }
+
+  tab.click("Line them up")
 }

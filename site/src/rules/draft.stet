@@ -8,7 +8,12 @@ import ./words { money }
 pub data Row { id: Int, name: Text = "", people: Text = "", from: Text = "", to: Text = "" }
 pub Row is fields.Fields
 
-pub type Field = name | people | from | to
+pub table Field | label: Str       | hint: Str {
+  name          | "Bracket"        | "Any name"
+  people        | "People"         | "How many"
+  from          | "Lowest income"  | "In dollars"
+  to            | "Highest income" | "The same"
+}
 
 pub data Draft { name: Text, rows: List<Row> }
 

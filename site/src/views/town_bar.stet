@@ -2,17 +2,30 @@
 import browser
 import icons { Icon }
 import widgets/toasts
+import ../rules/census { Census }
 import ../rules/towns
 import ../state/lesson
+import ./editor { Editor }
 
 pub view TownBar() {
+  var is_editing = false
+
+  fn save(entered: Census) {
+    @is_editing = false
+    lesson.visit(entered)
+  }
+
   <div class="town-bar">
     <TownChoice/>
+    <button on.click={@is_editing = true}><Icon name={icons.pencil}/>"Edit the town"</button>
     <button on.click={lesson.visit(towns.invent(Random.below(1_000_000_000)))}>
       <Icon name={icons.dices}/>"Invent a town"
     </button>
     <button class="ghost" on.click={copy_link()}><Icon name={icons.link}/>"Copy link"</button>
   </div>
+  if @is_editing {
+    <Editor town={lesson.town.census} on.save={save(value)} on.close={@is_editing = false}/>
+  }
 }
 
 view TownChoice() {

@@ -1,0 +1,48 @@
+// The editor's table, which has a row of fields for each bracket.
+import icons { Icon }
+import extra/data_table
+import ../rules/census { max_brackets }
+import ../rules/draft { Draft, Field, Row }
+
+// Every row is drawn, so that any of them can be given the focus.
+const one_page = data_table.Query { page_size: max_brackets }
+
+pub view BracketFields(edit typed: Draft, faulty: (Int, Field)?) {
+  live columns = Field.all.map(field => data_table.column(field.name, field.label, sortable: false))
+    + [data_table.actions_column("Remove")]
+  live table = data_table.table(@typed.rows, row => "{row.id}", @columns, one_page)
+
+  <data_table.Table
+    table={@table}
+    label="Brackets"
+    empty="There are no brackets yet."
+    class="fields"
+  >
+    view cell(row, column) {
+      position = @typed.rows.find_where(other => other.id == row.id) else return
+      if Field.from_name(column) is some(field) {
+        <input
+          id="cell-{row.id}-{field.name}"
+          aria-label="{field.label}, row {position + 1}"
+          aria-invalid={faulty == some((row.id, field))}
+          inputmode={if field == :name { "text" } else { "decimal" }}
+          autocomplete="off"
+          placeholder={field.hint}
+          value={row.text(field)}
+          on.input={@typed.rows[position].text(field) = value}
+        />
+      } else {
+        <button
+          type="button"
+          class="ghost icon"
+          aria-label="Remove row {position + 1}"
+          on.click={@typed.rows.retain(other => other.id != row.id)}
+        >
+          <Icon name={icons.x}/>
+        </button>
+      }
+    }
+  </data_table.Table>
+}
+
+pub fn focus_cell(id: Int, field: Field) { Window.focus("cell-{id}-{field.name}") }

@@ -1,0 +1,79 @@
+// The dialog in which a teacher enters a town. Nothing on the page changes until it's submitted.
+import icons { Icon }
+import widgets/dialog
+import ../rules/census { Census, max_brackets }
+import ../rules/draft { Draft, Problem }
+import ./bracket_fields { BracketFields, focus_cell }
+
+pub view Editor(town: Census, on.save: Census, on.close) {
+  var typed = Draft.of(town)
+  var was_refused = false
+
+  // Nobody is told off for a form that they haven't finished.
+  live problem = if @was_refused { problem_in(@typed) } else { none }
+
+  fn submit() {
+    entered = @typed.to_census() catch found {
+      @was_refused = true
+      if found.cell is some((id, field)) { focus_cell(id, field) }
+      return
+    }
+
+    on.save(entered)
+  }
+
+  fn add_row() {
+    @typed.add_row()
+    @was_refused = false
+    if @typed.rows.last() is some(row) { focus_cell(row.id, :name) }
+  }
+
+  fn clear() {
+    (@typed, @was_refused) = (Draft.blank(), false)
+    Window.focus("town-name")
+  }
+
+  action leave() {
+    skip if running
+
+    is_untouched = @typed == Draft.of(town)
+    if is_untouched
+        or await dialog.confirm(
+          "Discard your changes?",
+          accept: "Discard",
+          decline: "Keep editing",
+        ) {
+      await on.close()
+    }
+  }
+
+  <dialog.AlertDialog class="editor" aria-label="Edit the town" on.close={leave()}>
+    <form on.submit={submit()}>
+      <h2>"Who lives here?"</h2>
+      <label>
+        "Town name" <input id="town-name" placeholder="Our town" value={edit @typed.name}/>
+      </label>
+      <p class="muted">
+        "A bracket's people are spread evenly between its lowest and highest income. Leave the "
+        "highest blank if they all earn the same."
+      </p>
+      <BracketFields typed={edit @typed} faulty={@problem?.cell}/>
+      <div class="row">
+        <button type="button" disabled={@typed.rows.size >= max_brackets} on.click={add_row()}>
+          <Icon name={icons.plus}/>"Add a bracket"
+        </button>
+        <button type="button" class="ghost" on.click={clear()}>"Start from nothing"</button>
+      </div>
+      if @problem is some(problem) { <p class="alert danger" role="alert">{problem.message}</p> }
+      <footer>
+        <button type="button" on.click={leave()}>"Cancel"</button>
+        <button class="primary">"Line them up"</button>
+      </footer>
+    </form>
+  </dialog.AlertDialog>
+}
+
+fn problem_in(typed: Draft) -> Problem? {
+  _ = typed.to_census() catch problem { return problem }
+  none
+}

@@ -1,0 +1,68 @@
+import test_tabs { css, open_tab }
+import ../helpers { enter_town }
+
+with test_tabs
+
+test "a teacher's own town is lined up" {
+  tab = open_tab("/")
+  enter_town(tab, "Room 12", [("1", "$1,000", ""), ("4", "0", "400")])
+  expect tab.count(css("dialog")) == 0
+  expect tab.texts(css(".verdict p")) == [
+    "48:00 of a one-hour parade",
+    "That's after 4 of 5 people (80%) with less than the mean of $360.",
+  ]
+}
+
+test "a mistake is pointed at, until it's mended" {
+  tab = open_tab("/")
+  enter_town(tab, "Room 12", [("1", "900", ""), ("4", "500", "400")])
+  expect tab.texts(css("form .alert")) == ["Row 2: The highest income is below the lowest."]
+  expect tab.is_focused("Highest income, row 2")
+  expect tab.attribute("Highest income, row 2", "aria-invalid") == "true"
+  tab.type("Highest income, row 2", "600")
+  expect tab.count(css("form .alert")) == 0
+}
+
+test "a mistake is pointed at even if it has scrolled far out of sight" {
+  tab = open_tab("/")
+  tab.resize(390, 800)
+  tab.click("Edit the town")
+  tab.type("People, row 1", "many")
+  for _ in 0..30 { tab.click("Add a bracket") }
+  expect tab.is_disabled("Add a bracket") and tab.is_focused("Bracket, row 40")
+  tab.click("Line them up")
+  expect tab.is_focused("People, row 1")
+}
+
+test "removing the mill owner lowers the mean" {
+  tab = open_tab("/")
+  tab.click("Edit the town")
+  tab.click("Remove row 10")
+  tab.click("Line them up")
+  expect tab.texts(css(".reason"))
+    == ["That's after 331 of 399 people (83%) with less than the mean of about $69,298.25."]
+}
+
+test "a town with no rows is refused" {
+  tab = open_tab("/")
+  tab.click("Edit the town")
+  tab.click("Start from nothing")
+  tab.click("Remove row 1")
+  tab.click("Line them up")
+  expect tab.has_text(css("form .alert"), "at least one person")
+}
+
+test "Escape asks before it throws away what was typed" {
+  tab = open_tab("/")
+  tab.click("Edit the town")
+  tab.type("People, row 1", "7")
+  tab.press("escape")
+  tab.click("Keep editing")
+  expect tab.value("People, row 1") == "7"
+
+  tab.click("Cancel")
+  tab.click("Discard")
+  expect tab.texts(css(".verdict strong")) == ["51:27"]
+  tab.click("Edit the town")
+  expect tab.value("People, row 1") == "40"
+}
