@@ -3,23 +3,44 @@ import icons { Icon }
 import widgets/dialog
 import ../rules/census { Census, max_brackets }
 import ../rules/draft { Draft, Problem }
+import ../rules/towns
+import ../state/lesson
+import ../state/shelf
 import ./bracket_fields { BracketFields, focus_cell }
 
-pub view Editor(town: Census, on.save: Census, on.close) {
+pub view Editor(town: Census, on.close) {
   var typed = Draft.of(town)
   var was_refused = false
 
   // Nobody is told off for a form that they haven't finished.
   live problem = if @was_refused { problem_in(@typed) } else { none }
 
-  fn submit() {
+  action submit() {
+    skip if running
+
     entered = @typed.to_census() catch found {
       @was_refused = true
       if found.cell is some((id, field)) { focus_cell(id, field) }
       return
     }
 
-    on.save(entered)
+    if not towns.samples.has(entered) {
+      if not await may_save(entered, town) { return }
+      shelf.keep(entered)
+    }
+
+    lesson.visit(entered)
+    await on.close()
+  }
+
+  action forget() {
+    skip if running
+
+    if await dialog.confirm("Forget {town.name}?", accept: "Forget", is_destructive: true) {
+      shelf.forget(town)
+      lesson.visit(towns.millbrook)
+      await on.close()
+    }
   }
 
   fn add_row() {
@@ -63,6 +84,9 @@ pub view Editor(town: Census, on.save: Census, on.close) {
           <Icon name={icons.plus}/>"Add a bracket"
         </button>
         <button type="button" class="ghost" on.click={clear()}>"Start from nothing"</button>
+        if shelf.towns.has(town) {
+          <button type="button" class="ghost end" on.click={forget()}>"Forget this town"</button>
+        }
       </div>
       if @problem is some(problem) { <p class="alert danger" role="alert">{problem.message}</p> }
       <footer>
@@ -71,6 +95,17 @@ pub view Editor(town: Census, on.save: Census, on.close) {
       </footer>
     </form>
   </dialog.AlertDialog>
+}
+
+// Asks before replacing any saved town but the one that was opened.
+fn may_save(entered: Census, opened: Census) -> Bool {
+  namesake = shelf.named(entered.name) else return true
+  if namesake == opened or namesake == entered { return true }
+  await dialog.confirm(
+    "Replace your saved {entered.name}?",
+    accept: "Replace",
+    decline: "Keep editing",
+  )
 }
 
 fn problem_in(typed: Draft) -> Problem? {

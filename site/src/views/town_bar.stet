@@ -2,18 +2,13 @@
 import browser
 import icons { Icon }
 import widgets/toasts
-import ../rules/census { Census }
 import ../rules/towns
 import ../state/lesson
+import ../state/shelf
 import ./editor { Editor }
 
 pub view TownBar() {
   var is_editing = false
-
-  fn save(entered: Census) {
-    @is_editing = false
-    lesson.visit(entered)
-  }
 
   <div class="town-bar">
     <TownChoice/>
@@ -24,12 +19,12 @@ pub view TownBar() {
     <button class="ghost" on.click={copy_link()}><Icon name={icons.link}/>"Copy link"</button>
   </div>
   if @is_editing {
-    <Editor town={lesson.town.census} on.save={save(value)} on.close={@is_editing = false}/>
+    <Editor town={lesson.town.census} on.close={@is_editing = false}/>
   }
 }
 
 view TownChoice() {
-  live known = towns.samples
+  live known = towns.samples + shelf.towns
   live choices = if @known.has(lesson.town.census) { @known } else { @known + [lesson.town.census] }
 
   <select
@@ -38,7 +33,9 @@ view TownChoice() {
     on.change={lesson.visit(@choices[value])}
   >
     for position, choice in @choices key position {
-      <option value={position}>{choice.name}</option>
+      <option value={position}>
+        {if shelf.towns.has(choice) { "{choice.name} (saved)" } else { choice.name }}
+      </option>
     }
   </select>
 }
