@@ -47,6 +47,20 @@ pub fn Draft.add_row(edit self) {
   @rows.push(Row { id: last_id + 1 })
 }
 
+// Lays a spreadsheet's cells over the rows, with the first at `top` and `left`, and adds any rows
+// that it needs. If they don't all fit, it changes nothing and returns false.
+pub fn Draft.paste(edit self, cells: [List<Text>], top: Int, left: Field) -> Bool {
+  columns = Field.all[Int(left)..]
+  if top + cells.size > max_brackets or cells.any(line => line.size > columns.size) { return false }
+
+  while @rows.size < top + cells.size { @add_row() }
+  for down, line in cells {
+    for across, text in line { @rows[top + down].text(columns[across]) = text }
+  }
+
+  true
+}
+
 // Fails with the first problem. A row that's all blank is passed over.
 pub fn Draft.to_census(self) -> Census {
   name = read_name(@name, "Our town") else fail Problem { message: "The town's name {too_long}" }

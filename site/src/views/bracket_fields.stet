@@ -1,6 +1,8 @@
 // The editor's table, which has a row of fields for each bracket.
 import icons { Icon }
 import extra/data_table
+import extra/data_table/clipboard_text
+import widgets/toasts
 import ../rules/census { max_brackets }
 import ../rules/draft { Draft, Field, Row }
 
@@ -11,6 +13,19 @@ pub view BracketFields(edit typed: Draft, faulty: (Int, Field)?) {
   live columns = Field.all.map(field => data_table.column(field.name, field.label, sortable: false))
     + [data_table.actions_column("Remove")]
   live table = data_table.table(@typed.rows, row => "{row.id}", @columns, one_page)
+
+  fn paste(event: TextEvent, position: Int, field: Field) {
+    cells = clipboard_text.read(event.text)
+    if cells.sum(line => line.size) <= 1 { return }
+
+    event.prevent_default()
+    if not @typed.paste(cells, position, field) {
+      toasts.show(
+        "Those cells don't fit from there. The table has four columns, and up to {max_brackets} rows.",
+        kind: :warning,
+      )
+    }
+  }
 
   <data_table.Table
     table={@table}
@@ -30,6 +45,7 @@ pub view BracketFields(edit typed: Draft, faulty: (Int, Field)?) {
           placeholder={field.hint}
           value={row.text(field)}
           on.input={@typed.rows[position].text(field) = value}
+          on.paste={paste(event, position, field)}
         />
       } else {
         <button

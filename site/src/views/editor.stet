@@ -76,7 +76,7 @@ pub view Editor(town: Census, on.close) {
       </label>
       <p class="muted">
         "A bracket's people are spread evenly between its lowest and highest income. Leave the "
-        "highest blank if they all earn the same."
+        "highest blank if they all earn the same. You can paste cells from a spreadsheet."
       </p>
       <BracketFields typed={edit @typed} faulty={@problem?.cell}/>
       <div class="row">

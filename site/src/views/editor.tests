@@ -66,3 +66,22 @@ test "Escape asks before it throws away what was typed" {
   tab.click("Edit the town")
   expect tab.value("People, row 1") == "40"
 }
+
+test "cells from a spreadsheet spread out from the field that they're pasted in" {
+  tab = open_tab("/")
+  tab.click("Edit the town")
+  tab.click("Start from nothing")
+  tab.type("Bracket, row 1", "Pupils")
+  tab.paste("People, row 1", "4\t0\t400\r\n1\t$1,000\t\r\n")
+  expect (tab.value("Bracket, row 1"), tab.value("People, row 1")) == ("Pupils", "4")
+  tab.click("Line them up")
+  expect tab.has_text(css(".reason"), "4 of 5 people (80%) with less than the mean of $360.")
+}
+
+test "a paste that doesn't fit changes nothing, and says why" {
+  tab = open_tab("/")
+  tab.click("Edit the town")
+  tab.paste("People, row 1", each("1\t2\t3\t4", "1\n".repeat(41)))
+  expect tab.value("People, row 1") == "40"
+  expect tab.has_text(css(".toast"), "don't fit")
+}
