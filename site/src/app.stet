@@ -1,6 +1,8 @@
 import widgets/dialog
 import widgets/toasts
 import ./state/lesson
+import ./views/about { About }
+import ./views/figures { Figures }
 import ./views/policy { PolicyPanel }
 import ./views/theater { Theater }
 import ./views/town_bar { TownBar }
@@ -27,6 +29,8 @@ view Page() {
         <PolicyPanel/>
       </aside>
     </div>
+    <Figures/>
+    <About/>
     <dialog.ConfirmDialog/>
     <toasts.ToastList/>
   </main>

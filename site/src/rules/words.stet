@@ -16,6 +16,11 @@ pub fn nearest_money(cents: F64) -> Text {
   money(cents.round().to_int() else panic("a sum of money is finite"))
 }
 
+pub fn change(cents: Int) -> Text {
+  sign = if cents > 0 { "+" } else if cents < 0 { "−" } else { "" }
+  sign + exact_money(cents.abs())
+}
+
 // For the round numbers on a ruler.
 pub fn short_money(cents: Int) -> Text {
   dollars = F64(cents) / F64(cents_per_dollar)

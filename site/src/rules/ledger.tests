@@ -1,0 +1,9 @@
+import ./census { Bracket, Census }
+
+test "brackets that overlap each keep their own people" {
+  bakers = Bracket { name: "Bakers", people: 2, from: 0, to: 800 }
+  clerk = Bracket { name: "Clerk", people: 1, from: 250, to: 250 }
+  town = Town(Census { name: "Test", brackets: [bakers, clerk] })
+  found = lines(town, Parade([275, 300, 475])).map(line => (line.before, line.after, line.change))
+  expect found == [(400, 375, -25), (250, 300, 50)]
+}
