@@ -43,6 +43,7 @@ h2 { font-size: 1.25rem; font-weight: 500; color: #ffe9c2 }
   .hall { grid-template-columns: minmax(0, 1fr) }
 }
 
+.panel, dialog { --background: var(--panel) }
 .panel { background: var(--panel); border: 1px solid var(--edge); border-radius: 0.9rem }
 .panel :is(h2, p, dl) { margin-block-end: 0 }
 

@@ -37,7 +37,7 @@ pub fn draw(pen: Pen, size: (F64, F64), before: Parade, after: Parade, place: In
 
   pen.global_alpha = leaned
   mark_average(pen, plot, after, size.0)
-  mark_first(pen, plot, after, place + 1)
+  if place + 1 < after.people() { mark_first(pen, plot, after, place + 1) }
   pen.global_alpha = 1
 }
 

@@ -21,15 +21,21 @@ pub fn draw_lines(pen: Pen, shot: Shot, mean: F64) {
 }
 
 pub fn draw_labels(pen: Pen, shot: Shot, mean: F64) {
-  mean_y = shot.y_of(mean) - 16.0
   pen.save()
   pen.shadow_color = ink
   pen.shadow_blur = 5
   for cents in marks(shot) {
     y = shot.y_of(F64(cents)) - 10.0
-    if (y - mean_y).abs() > 20.0 { label(pen, words.short_money(cents), 14.0, y, cream) }
+    label(pen, words.short_money(cents), 14.0, y, cream)
   }
 
   pen.restore()
-  tag(pen, "Mean {words.nearest_money(mean)}", 0.0, mean_y, crimson, shot.width)
+  tag(
+    pen,
+    "Mean {words.nearest_money(mean)}",
+    shot.width,
+    shot.y_of(mean) - 16.0,
+    crimson,
+    shot.width,
+  )
 }

@@ -22,10 +22,13 @@ pub fn Shot.y_of(self, cents: F64) -> F64 { @ground - @height_of(cents) }
 
 // The walkers themselves are all this tall. They shrink more slowly than the town behind them as
 // the camera pulls back, so that they can still be seen.
-pub fn Shot.walker_height(self) -> F64 { (3.1 * @unit.sqrt()).clamp(11.0, 40.0) }
+pub fn Shot.walker_height(self) -> F64 { (3.1 * @unit.sqrt()).clamp(11.0, 35.0) }
 
 // Where their feet are.
-pub fn Shot.path_y(self) -> F64 { @ground + 0.95 * @walker_height() }
+pub fn Shot.path_y(self) -> F64 { @ground + 1.2 * @walker_height() }
+
+// A walker is on the ray from the lamp to their shadow, a little in from the wall.
+pub fn Shot.walker_x(self, shadow_x: F64) -> F64 { @lamp_x + 0.95 * (shadow_x - @lamp_x) }
 
 // A point of the scenery, which is measured from the lamp in heights of the mean's shadow.
 pub fn Shot.point(self, across: F64, up: F64) -> (F64, F64) {

@@ -7,7 +7,7 @@ import ./pen { Pen, disc, polygon }
 import ./shot { Shot }
 
 // In heights of the mean's shadow.
-const cloud_base = 19.0
+const cloud_altitudes = [600.0, 19.0]
 
 // `tallest` is the height of the tallest shadow, in the same unit.
 pub fn draw(pen: Pen, shot: Shot, tallest: F64) {
@@ -16,13 +16,18 @@ pub fn draw(pen: Pen, shot: Shot, tallest: F64) {
   draw_ridge(pen, shot, 260.0, "rgb(70 48 104 / 0.4)")
   draw_ridge(pen, shot, 13.0, "rgb(96 54 92 / 0.35)")
 
+  for altitude in cloud_altitudes { draw_cloud_deck(pen, shot, altitude, tallest) }
+}
+
+fn draw_cloud_deck(pen: Pen, shot: Shot, altitude: F64, tallest: F64) {
   var rng = random.new(11)
   for bank in -14..=8 {
-    across = (F64(bank) + rng.float()) * 13.0
-    up = cloud_base + F64((bank * 3).floor_mod(5)) * 7.0 + rng.float() * 4.0
-    is_near = 1.0 / (1.0 + (across / 55.0).powi(4))
-    gloom = ((tallest - up) / 12.0).clamp(0.0, 1.0) * is_near
-    draw_cloud(pen, shot.point(across, up), shot.unit * (2.6 + 2.0 * rng.float()), gloom, edit rng)
+    across = 0.68 * (F64(bank) + rng.float())
+    up = 1.0 + 0.37 * F64((bank * 3).floor_mod(5)) + 0.2 * rng.float()
+    size = (0.14 + 0.1 * rng.float()) * altitude * shot.unit
+    nearness = 1.0 / (1.0 + (across / 2.9).powi(6))
+    gloom = (1.6 * (tallest / altitude - up)).clamp(0.0, 1.0) * nearness
+    draw_cloud(pen, shot.point(across * altitude, up * altitude), size, gloom, edit rng)
   }
 }
 

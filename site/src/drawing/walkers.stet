@@ -5,7 +5,7 @@ import ../rules/lanes
 import ../rules/march { March }
 import ../rules/parade { Parade }
 import ./figure
-import ./pen { Pen, crimson, ink }
+import ./pen { Pen, crimson, ink, polygon }
 import ./shot { Shot }
 
 // A lane that's narrower than this has no room for a figure, and gets a plain bar.
@@ -22,7 +22,7 @@ pub fn in_view(shot: Shot, before: Parade, after: Parade, march: March) -> List<
   while place >= 0 {
     x = x_of(shot, before, place, progress)
     lane = lanes.width(before, place) * shot.unit
-    if x + lane < 0.0 { break }
+    if shot.walker_x(x) + lane < 0.0 { break }
     outline = if lane >= narrowest_figure {
       some(figure.outline(place - march.skipped, progress))
     } else {
@@ -45,7 +45,7 @@ pub fn x_of(shot: Shot, before: Parade, place: Int, progress: F64) -> F64 {
 // No lane is narrower than the mean's, which limits how many can be waiting in sight.
 fn last_in_view(shot: Shot, before: Parade, progress: F64) -> Int {
   waiting = (shot.width - shot.lamp_x) / (lanes.width_per_height * shot.unit)
-  place_at(progress + waiting + 1.0, before)
+  place_at(progress + 1.1 * waiting + 1.0, before)
 }
 
 // A shadow fades in at its full height, as its walker takes the last half step to the lamp.
@@ -73,12 +73,21 @@ pub fn Walker.draw_ghost(self, pen: Pen, shot: Shot, income: Int) {
 }
 
 pub fn Walker.draw_body(self, pen: Pen, shot: Shot, is_lit: Bool) {
-  height = shot.walker_height()
+  (x, height) = (shot.walker_x(@x), shot.walker_height())
   color = if @is_average { "#ff6b8b" } else if is_lit { "#ffe6b8" } else { "#9c8fc4" }
   if @outline is some(outline) {
-    figure.fill(pen, figure.standing(outline, (@x, shot.path_y()), height), color)
+    if is_lit { @draw_trail(pen, shot) }
+    figure.fill(pen, figure.standing(outline, (x, shot.path_y()), height), color)
   } else {
     pen.fill_style = color
-    pen.fill_rect(@x - 0.3, shot.path_y() - 0.4 * height, 0.6, 0.4 * height)
+    pen.fill_rect(x - 0.3, shot.path_y() - 0.4 * height, 0.6, 0.4 * height)
   }
+}
+
+// The part of the shadow that crosses the street, from their feet to the wall.
+fn Walker.draw_trail(self, pen: Pen, shot: Shot) {
+  (x, y, half) = (shot.walker_x(@x), shot.path_y(), 0.12 * shot.walker_height())
+  spread = max(0.08 * @lane, half)
+  corners = [(x - half, y), (@x - spread, shot.ground), (@x + spread, shot.ground), (x + half, y)]
+  polygon(pen, corners, "rgb(14 9 28 / 0.6)")
 }
