@@ -1,0 +1,67 @@
+// The page as a whole, with towns at its limits and people who press anything.
+import test_tabs { css, open_tab, wait }
+import ./helpers { crimson, enter_town, has_shadow }
+
+with test_tabs
+
+test "a town of one, or one with no income, can be marched, taxed and laid end to end" {
+  (people, income) = each(("1", "50"), ("1", "0"), ("9", "0"))
+  tab = open_tab("/")
+  tab.set_frame_rate(2)
+  enter_town(tab, "Edge", [(people, income, "")])
+  tab.click("Start the parade")
+  wait(1s)
+  tab.press_in("Equal dividend", "end")
+  tab.type("Flat tax", "50")
+  tab.click("End to end")
+  wait(4s)
+  expect tab.texts(css(".verdict strong")) == ["0:00"]
+  expect tab.texts(css(".accounts div"))[1] == "Total after ${income}.00"
+}
+
+test "the largest town with the tallest giant keeps every cent, and shows the giant whole" {
+  set_time_limit(120s)
+  tab = open_tab("/")
+  enter_town(tab, "Vast", [("99,999", "0.01", ""), ("1", "1,000,000,000", "")])
+  expect has_shadow(tab, 1.0 / 1.03, crimson)
+  tab.type("Flat tax", "100")
+  expect tab.texts(css(".accounts dd"))
+    == ["$1,000,000,999.99", "$1,000,000,999.99", "$1,000,000,999.99", "99,999", "99,999", "1"]
+}
+
+test "when all is shared, the average walker is the first with a leftover cent" {
+  tab = open_tab("/")
+  enter_town(tab, "Thirds", [("2", "0", ""), ("1", "2", "")])
+  tab.type("Flat tax", "100")
+  expect tab.texts(css(".verdict strong")) == ["20:00"]
+  expect tab.has_text(css(".moral"), "Only those with a leftover cent reach it.")
+}
+
+test "when rounding moves the average walker, the page says so" {
+  tab = open_tab("/")
+  enter_town(tab, "Pennies", [
+    ("3", "0", ""), ("1", "0.11", ""), ("1", "0.17", ""), ("3", "0.20", ""),
+  ])
+  expect tab.texts(css(".verdict strong")) == ["22:30"]
+
+  // The walker who has the mean of 11 cents pays 2, and gets 1 back.
+  tab.type("Flat tax", "10")
+  expect tab.texts(css(".verdict strong")) == ["30:00"]
+  expect tab.has_text(css(".moral"), "Rounding to cents")
+}
+
+test "the page fits a phone, even with the longest name and the largest sums" {
+  set_time_limit(120s)
+  tab = open_tab("/")
+  tab.resize(360, 740)
+  enter_town(tab, "W".repeat(40), [("100,000", "900,000,000", "1,000,000,000")])
+  tab.type("Flat tax", "33")
+  expect not tab.overflows_horizontally(css("html, .panel"))
+}
+
+test "nothing that's pressed at random breaks the page" {
+  set_time_limit(120s)
+  tab = open_tab("/")
+  tab.set_frame_rate(2)
+  tab.run_random_steps(80)
+}
