@@ -39,6 +39,11 @@ h2 { font-size: 1.25rem; font-weight: 500; color: #ffe9c2 }
 .hall { display: grid; gap: 1rem; grid-template-columns: minmax(0, 1fr) 21rem }
 .hall aside { display: grid; gap: 1rem; grid-template: auto 1fr / minmax(0, 1fr) }
 
+/* A screen this large is likely to be read from the back of a classroom. */
+@media (min-width: 1700px) and (min-height: 900px) {
+  :root { font-size: 120% }
+}
+
 @media (max-width: 64rem) {
   .hall { grid-template-columns: minmax(0, 1fr) }
 }

@@ -59,6 +59,13 @@ test "the page fits a phone, even with the longest name and the largest sums" {
   expect not tab.overflows_horizontally(css("html, .panel"))
 }
 
+test "on a short laptop screen, the parade can be started without scrolling" {
+  tab = open_tab("/")
+  tab.resize(1366, 650)
+  button = tab.bounding_box("Start the parade")
+  expect button.y + button.height < 650.0
+}
+
 test "nothing that's pressed at random breaks the page" {
   set_time_limit(120s)
   tab = open_tab("/")

@@ -50,5 +50,6 @@ fn mark_average(pen: Pen, shot: Shot, x: F64, income: Int) {
   top = shot.y_of(F64(income))
   tag_y = max(top - 46.0, 16.0)
   line(pen, (x, top - 6.0), (x, tag_y), crimson)
-  tag(pen, "The average walker", x, tag_y, crimson, shot.width)
+  name = if shot.width < 500.0 { "Average" } else { "The average walker" }
+  tag(pen, name, x, tag_y, crimson, shot.width)
 }

@@ -3,5 +3,5 @@ strong { color: #ffe9c2 }
 
 /* The words wrap on a phone, and the controls below mustn't jump about as they change. */
 @media (max-width: 40rem) {
-  .caption { min-height: 6.4rem }
+  .caption { min-height: 5.9rem }
 }

@@ -10,9 +10,7 @@ input { max-width: none }
 .accounts dd { font-variant-numeric: tabular-nums }
 
 .rule { font-size: 0.8rem }
-
-/* There is room for the longest moral, so that a new one doesn't resize the picture. */
-.moral { min-height: 3lh; margin-top: auto; padding-inline-start: 0.7rem; border-inline-start: 3px solid var(--gold) }
+.moral { margin-top: auto; padding-inline-start: 0.7rem; border-inline-start: 3px solid var(--gold) }
 
 /* In one column, the sliders go straight under the picture that they change. */
 @media (max-width: 64rem) {

@@ -1,10 +1,9 @@
-.theater { display: flex; flex-direction: column; overflow: hidden }
+.theater { align-self: start; overflow: hidden }
 .theater :global([role="tablist"]) { margin: 0; padding-inline: 1rem }
 
 .theater :global([role="tabpanel"]) {
   position: relative;
-  flex: 1;
-  min-height: max(20rem, min(100svh - 18.5rem, 90vw));
+  height: max(20rem, min(100svh - 18.5rem, 90vw));
   margin: 0;
   padding: 0;
 }
