@@ -12,7 +12,9 @@
 }
 
 /* The look's grays give way to the indigo of the night. */
-:root, .dark {
+html, body { background: var(--night) }
+
+.dark {
   --background: var(--night);
   --card: var(--panel);
   --popover: var(--panel);
