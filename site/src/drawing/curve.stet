@@ -25,7 +25,6 @@ pub fn draw(pen: Pen, size: (F64, F64), before: Parade, after: Parade, place: In
   plot = Plot(size)
   (stacked, leaned) = (ease((laid - 0.2) / 0.55).powi(3), ease((laid - 0.75) / 0.25))
   plot.draw_frame(pen, leaned)
-  plot.label_fifths(pen, after)
 
   pen.global_alpha = leaned
   polygon(pen, points(plot, after), "rgb(120 50 80 / 0.16)")

@@ -1,7 +1,5 @@
 // The frame that the curve is drawn in. Both of its axes run from 0 to 1.
 import browser
-import ../rules/parade { Parade }
-import ../rules/shares
 import ../rules/words
 import ./pen { Pen, cream, gold, label, line }
 
@@ -43,11 +41,10 @@ pub fn Plot.draw_frame(self, pen: Pen, scale_opacity: F64) {
   pen.global_alpha = 1
 }
 
-pub fn Plot.label_fifths(self, pen: Pen, parade: Parade) {
-  for fifth in 0..5 {
-    held = shares.between(parade, F64(fifth) / 5.0, F64(fifth + 1) / 5.0)
+pub fn Plot.label_fifths(self, pen: Pen, fifths: [Text]) {
+  for fifth, held in fifths {
     (x, y) = @point((F64(fifth) + 0.5) / 5.0, 0.0)
-    label(pen, words.percent(held), x, y + 16.0, gold, align: :center)
+    label(pen, held, x, y + 16.0, gold, align: :center)
   }
 
   (x, y) = @point(0.5, 0.0)

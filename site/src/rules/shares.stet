@@ -20,6 +20,11 @@ pub fn between(parade: Parade, from: F64, to: F64) -> F64 {
   max(below(parade, to) - below(parade, from), 0.0)
 }
 
+// What each fifth of the town holds, poorest first.
+pub fn fifths(parade: Parade) -> List<F64> {
+  List.filled_by(5, fifth => between(parade, F64(fifth) / 5.0, F64(fifth + 1) / 5.0))
+}
+
 // The Gini coefficient, which is twice the area between the curve and the line of equality.
 pub fn gini(parade: Parade) -> F64 {
   people = F64(parade.people())

@@ -3,9 +3,9 @@ import ./playback
 
 const laying_seconds = 3.0
 
-pub table Scene | label: Str      | description: Str {
-  street        | "Past the lamp" | "The residents pass a lamp, and their shadows grow"
-  curve         | "End to end"    | "The shadows make a curve of who holds what share"
+pub table Scene | label: Str {
+  street        | "Past the lamp"
+  curve         | "End to end"
 }
 
 pub var shown = Scene.street

@@ -5,6 +5,8 @@ import ../drawing/curve
 import ../drawing/pen { Pen }
 import ../drawing/plot { Plot }
 import ../drawing/street
+import ../rules/shares
+import ../rules/words
 import ../state/lesson
 import ../state/playback
 import ../state/scene
@@ -15,6 +17,12 @@ pub view Stage() {
   var canvas: HTMLCanvasElement? = none
   var size = (0.0, 0.0)
   var pointers = gestures.Pointers.new()
+
+  live fifths = shares.fifths(lesson.payout.after).map(words.percent)
+  live description = match scene.shown {
+    :street => "The residents pass a lamp, with shadows as tall as their incomes"
+    :curve => "The shadows make a curve. From the poorest, the fifths hold {@fifths.join(", ")}"
+  }
 
   fn watch(element: HTMLCanvasElement) {
     @canvas = element
@@ -31,13 +39,16 @@ pub view Stage() {
     after = lesson.payout.after
     match scene.shown {
       :street => street.draw(pen, @size, before, after, playback.now)
-      :curve => curve.draw(pen, @size, before, after, playback.place, scene.laid)
+      :curve => {
+        curve.draw(pen, @size, before, after, playback.place, scene.laid)
+        Plot(@size).label_fifths(pen, @fifths)
+      }
     }
   }
 
   <canvas
     role="img"
-    aria-label={scene.shown.description}
+    aria-label={@description}
     on.mount={watch(element)}
     on.pointerdown={@pointers.press(event)}
     on.pointermove={if @pointers.move(event) is some(motion) { drag(motion, @size) }}

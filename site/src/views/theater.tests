@@ -26,6 +26,7 @@ test "a half tax lifts the curve halfway to equality, and leaves the old one in 
   tab.type("Flat tax", "50")
   expect plot_color(tab, 0.5, 0.3167) == ink
   expect plot_color(tab, 0.5, 0.1335) == white
+  expect tab.name_of(css("canvas")).ends_with("hold 11.6%, 13.1%, 14.4%, 16.5%, 44.5%")
 }
 
 test "leaving while the shadows lie down goes back to the street" {
