@@ -1,6 +1,6 @@
 // The room for shadows stands for 1.9 times the mean, which is $82,625 in Millbrook, plus 1.03
 // times the income that's at the lamp.
-import test_tabs { css, open_tab, wait }
+import test_tabs { BrowserTab, css, open_tab, wait }
 import ../helpers { colors_around, crimson, has_shadow, ink }
 
 with test_tabs
@@ -41,6 +41,42 @@ test "a taxed giant leaves a pale outline at the old height" {
   tab.type("Flat tax", "50")
   (below, above) = colors_around(tab, 5.4 / 5.719)
   expect below.b > above.b + 10
+}
+
+test "the mark goes to the first walker once a full tax has made all equal" {
+  tab = open_tab("/")
+  tab.type("Flat tax", "100")
+  tab.type("Walker at the lamp", "1")
+  expect has_shadow(tab, 82_625.0 / 161_236.0, crimson)
+}
+
+// How red the sky is, added up over a strip that's to the right of the last giant.
+fn sky_brightness(tab: BrowserTab) -> Int {
+  List.filled_by(25, step => colors_around(tab, 0.28 + 0.02 * F64(step), left: -0.35).0.r).sum()
+}
+
+test "the giants darken the clouds, until a tax brings them down" {
+  tab = open_tab("/")
+  shaded = sky_brightness(tab)
+  tab.type("Flat tax", "90")
+  expect sky_brightness(tab) > shaded + 100
+}
+
+// The line is dashed and may fall between two rows of pixels, so this looks at a small patch.
+fn least_green(tab: BrowserTab, y: F64) -> Int {
+  greens = List.filled_by(
+    20,
+    at => tab.color_at(css("canvas"), F64(560 + at / 2), y - 0.5 + F64(at % 2)).g,
+  )
+  greens.min() else 0
+}
+
+test "the crimson line is at the height of the mean" {
+  tab = open_tab("/")
+  tab.type("Walker at the lamp", "1")
+  height = tab.bounding_box(css("canvas")).height
+  y = height - 68.0 - (height - 92.0) * 82_625.0 / 161_236.0
+  expect least_green(tab, y) < least_green(tab, y - 4.0) - 40
 }
 
 test "dragging the street pulls the line back, and it stays where it's let go" {

@@ -56,3 +56,11 @@ test "someone who prefers less motion goes straight to a stop" {
   tab.click("Middle")
   expect tab.value(slider) == "201"
 }
+
+test "the middle and the average walker are marked along the slider" {
+  tab = open_tab("/")
+  track = tab.bounding_box(css(".track"))
+  marks = tab.bounding_boxes(css(".track i"))
+  places = marks.map(mark => ((mark.x + mark.width / 2.0 - track.x) / track.width * 399.0).round())
+  expect places == [200.0, 343.0]
+}
