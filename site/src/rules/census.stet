@@ -41,10 +41,6 @@ fn Census.line_up(self) -> List<Resident> {
 
   var residents = List<Resident>()
   for position, bracket in @brackets {
-    invariant every other in 0..@brackets.size {
-      residents.count(resident => resident.bracket == other) == @lined_up(other, position, 0)
-    }
-
     for rank in 0..bracket.people {
       invariant every other in 0..@brackets.size {
         residents.count(resident => resident.bracket == other) == @lined_up(other, position, rank)

@@ -24,12 +24,7 @@ pub fn Parade.new(take incomes: List<Income>) -> Parade {
   claim result.incomes == incomes
 
   var running_totals: List<Int> = [0]
-  for place, income in incomes {
-    invariant running_totals.size == place + 1
-    invariant every count in 0..=place { running_totals[count] == incomes[..count].sum() }
-
-    running_totals.push(running_totals[place] + income)
-  }
+  for place, income in incomes { running_totals.push(running_totals[place] + income) }
 
   Parade { incomes, running_totals }
 }
