@@ -1,4 +1,4 @@
-// The lantern, which stands on the cobbles in front of the walkers.
+// The lantern, which stands in the street in front of the walkers.
 import browser
 import ./pen { Pen, disc, polygon }
 import ./shot { Shot }

@@ -44,7 +44,7 @@ pub fn glide_to(target: Int) {
 
 pub fn prefers_stillness() -> Bool { Window.matches_media("(prefers-reduced-motion: reduce)") }
 
-// The end of the parade is where the whole town can be seen.
+// The end of the parade has the widest view, and is where a tax has the most to show.
 task open_each_town_at_its_end {
   restart on lesson.town.census
 
