@@ -23,6 +23,9 @@ fn Bracket.income_of(self, rank: Int) -> Income {
   require 0 <= rank < @people
   claim @from <= result <= @to
 
+  // That's less than a cent from the exact middle of the slice.
+  claim (2 * @people * (result - @from) - (2 * rank + 1) * (@to - @from)).abs() < 2 * @people
+
   from_end = min(rank, @people - 1 - rank)
   inset = (@to - @from) * (2 * from_end + 1) / (2 * @people)
   if from_end == rank { @from + inset } else { @to - inset }
@@ -77,14 +80,21 @@ pub type Town {
   pub readonly parade: Parade,
   pub readonly bracket_at: List<Int>,
 }
+  // Everyone who was counted marches, with an income that's inside their own bracket.
+  claim @parade.incomes.size == @census.brackets.sum(bracket => bracket.people)
+  claim @bracket_at.size == @parade.incomes.size
+  claim every place, income in @parade.incomes {
+    @census.has_room_for(Resident { income, bracket: @bracket_at[place] })
+  }
+  // Brackets that overlap don't trade people.
+  claim every position, bracket in @census.brackets {
+    @bracket_at.count(other => other == position) == bracket.people
+  }
 
 pub fn Town.new(census: Census) -> Town {
-  // Everyone who was counted marches, with an income that's inside their own bracket.
-  claim result.parade.incomes.size == census.brackets.sum(bracket => bracket.people)
-  claim result.bracket_at.size == result.parade.incomes.size
-  claim every place, income in result.parade.incomes {
-    census.has_room_for(Resident { income, bracket: result.bracket_at[place] })
-  }
+  claim identical(result.census, census)
+  claim never panics
+  claim terminates
 
   residents = census.line_up()
   Town {

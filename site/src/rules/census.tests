@@ -26,6 +26,24 @@ test "brackets that overlap or are out of order still march poorest first" {
   expect town.bracket_name(4) == "Mayor"
 }
 
+// With so few cents to choose from, brackets often overlap and incomes often tie.
+type Few = Int where 0 <= it <= 12
+type Crowded = List<(Few, Few, Few)> where 1 <= it.size <= max_brackets
+
+test "a bracket has the same incomes whichever others it marches with" (drawn: Crowded) {
+  brackets = drawn.map(((others, from, range)) => Bracket {
+    name: "Any",
+    people: others + 1,
+    from,
+    to: from + range,
+  })
+
+  town = town_of(brackets)
+  var found = List.filled(brackets.size, List<Income>())
+  for place, income in town.parade.incomes { found[town.bracket_at[place]].push(income) }
+  expect found == brackets.map(bracket => town_of([bracket]).parade.incomes)
+}
+
 test "a census that breaks a limit can't be read" {
   brackets = each(
     "",
