@@ -24,6 +24,15 @@ pub fn Rate.tax_on(self, income: Income) -> Income {
 
 // A dividend that the town can't afford takes all that there is.
 pub fn Policy.rate_in(self, town: Parade) -> Rate {
+  spec total = town.incomes.sum()
+  claim match self {
+    :tax(percent) => result.part * 100 == percent * result.whole
+    :dividend(each) => result.part * total == min(each * town.incomes.size, total) * result.whole
+  }
+
+  claim never panics
+  claim terminates
+
   match self {
     :tax(percent) => Rate { part: percent, whole: 100 }
     :dividend(each) => Rate {
@@ -54,6 +63,9 @@ pub fn redistribute(before: Parade, rate: Rate) -> Payout {
   // However the cents fall, the poorest walker never loses, and the richest never gains.
   claim result.after.incomes[0] >= before.incomes[0]
   claim result.after.incomes[people - 1] <= before.incomes[people - 1]
+
+  claim never panics
+  claim terminates
 
   taxes = collect(before, rate)
   pot = taxes.sum()
@@ -106,9 +118,79 @@ fn pay_out(town: Parade, taxes: [Income], dividend: Int, leftover_cents: Int) ->
   Parade(incomes)
 }
 
+// The next four go from a slider's setting to the payout, by the same two calls as the page.
+pub proof fn tax_is_the_chosen_percent(town: Parade, percent: Percent) {
+  spec payout = redistribute(town, Policy.tax(percent).rate_in(town))
+  claim every place, income in town.incomes {
+    extra = if place >= town.incomes.size - payout.leftover_cents { 1 } else { 0 }
+    payout.after.incomes[place] == income - (income * percent + 99) / 100 + payout.dividend + extra
+  }
+}
+
+// If the town can't afford that sum, it pays the most that it can.
+pub proof fn dividend_is_the_chosen_sum(town: Parade, each: Income) {
+  spec rate = Policy.dividend(each).rate_in(town)
+  spec payout = redistribute(town, rate)
+  spec people = town.incomes.size
+  claim payout.dividend == min(each, town.incomes.sum() / people)
+
+  rounding_adds_under_a_cent_each(town.incomes, rate)
+  spec needed = min(each * people, town.incomes.sum())
+  prove needed <= payout.pot < needed + people
+  prove payout.pot <= town.incomes.sum()
+}
+
+pub proof fn zero_changes_nothing(town: Parade, policy: Policy) {
+  claim if policy is :tax(0) | :dividend(0) {
+    redistribute(town, policy.rate_in(town)).after.incomes == town.incomes
+  }
+}
+
+pub proof fn sharing_all_leaves_everyone_within_a_cent_of_the_mean(town: Parade, policy: Policy) {
+  spec people = town.incomes.size
+  spec total = town.incomes.sum()
+  claim if policy is :tax(100) or (policy is :dividend(each) and each * people >= total) {
+    every income in redistribute(town, policy.rate_in(town)).after.incomes {
+      (income * people - total).abs() < people
+    }
+  }
+}
+
+// If cents could be split, everyone would keep the untaxed part of their own income, and get the
+// taxed part of the mean. Both sides are scaled up to stay whole.
+pub proof fn rounding_moves_nobody_by_two_cents(town: Parade, rate: Rate, place: Int) {
+  require 0 <= place < town.incomes.size
+
+  spec people = town.incomes.size
+  spec scale = people * rate.whole
+  spec exact =
+    (rate.whole - rate.part) * town.incomes[place] * people + rate.part * town.incomes.sum()
+  claim (redistribute(town, rate).after.incomes[place] * scale - exact).abs() < 2 * scale
+
+  rounding_adds_under_a_cent_each(town.incomes, rate)
+  spec payout = redistribute(town, rate)
+  spec paid = rate.tax_on(town.incomes[place])
+  spec received = payout.after.incomes[place] - town.incomes[place] + paid
+  prove -people < received * people - payout.pot < people
+  prove -scale < (received * people - payout.pot) * rate.whole < scale
+  prove 0 <= (paid * rate.whole - town.incomes[place] * rate.part) * people < scale
+}
+
+proof fn rounding_adds_under_a_cent_each(incomes: [Income], rate: Rate) {
+  spec excess = incomes.sum(income => rate.tax_on(income)) * rate.whole - incomes.sum() * rate.part
+  claim 0 <= excess <= incomes.size * (rate.whole - 1)
+
+  if incomes.size > 0 { rounding_adds_under_a_cent_each(incomes[1..], rate) }
+}
+
 pub data Fortunes { gainers: Int = 0, losers: Int = 0 }
 
 pub fn fortunes(before: Parade, after: Parade) -> Fortunes {
+  require before.incomes.size == after.incomes.size
+  spec places = range_list(0, before.incomes.size)
+  claim result.gainers == places.count(place => after.incomes[place] > before.incomes[place])
+  claim result.losers == places.count(place => after.incomes[place] < before.incomes[place])
+
   var counted = Fortunes {}
   for place, income in before.incomes {
     if after.incomes[place] > income { counted.gainers += 1 }
