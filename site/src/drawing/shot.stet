@@ -1,5 +1,5 @@
 // Where things fall on the canvas in one frame of the parade.
-import ../rules/camera { Camera, yardstick }
+import ../rules/camera { Camera, place_at, yardstick }
 import ../rules/parade { Parade }
 
 const street_depth = 68.0
@@ -9,6 +9,11 @@ const headroom = 24.0
 pub data Shot { width: F64, height: F64, ground: F64, lamp_x: F64, camera: Camera, unit: F64 }
 
 pub fn Shot.new(size: (F64, F64), before: Parade, after: Parade, progress: F64) -> Shot {
+  // The picture is taken by a camera that has room for everyone who has reached the lamp.
+  claim every place in 0..=place_at(progress, before) {
+    max(before.incomes[place], after.incomes[place]) <= result.camera.ceiling
+  }
+
   (width, height) = size
   ground = height - street_depth
   following = Camera.following(before, after, progress)

@@ -8,7 +8,7 @@ pub type Camera { pub readonly ceiling: Int }
 
 // Frames the walkers up to `last_lit`, both before the tax and after it. It pulls back from the
 // `wanted` ceiling as far as it must.
-pub fn Camera.framing(before: Parade, after: Parade, last_lit: Int, wanted: Int) -> Camera {
+fn Camera.framing(before: Parade, after: Parade, last_lit: Int, wanted: Int) -> Camera {
   require 0 <= last_lit < min(before.incomes.size, after.incomes.size)
   claim every place in 0..=last_lit {
     before.incomes[place] <= result.ceiling and after.incomes[place] <= result.ceiling
@@ -19,10 +19,23 @@ pub fn Camera.framing(before: Parade, after: Parade, last_lit: Int, wanted: Int)
 }
 
 // How tall a shadow is drawn in a picture that has `room` pixels for it.
-pub fn Camera.height_of(self, cents: F64, room: F64) -> F64 { cents / F64(@ceiling) * room }
+pub fn Camera.height_of(self, cents: F64, room: F64) -> F64 {
+  // Whoever is under the ceiling is in proportion, and fits, to within a millionth of a pixel.
+  claim if 0.0 <= cents <= F64(@ceiling) and 0.0 <= room <= 1e6 {
+    (result * F64(@ceiling) - cents * room).abs() <= 1e-6 * F64(@ceiling)
+      and 0.0 <= result <= room + 1e-6
+  }
+
+  cents / F64(@ceiling) * room
+}
 
 // `progress` is a place in the parade, or a point on the way from one place to the next.
 pub fn place_at(progress: F64, parade: Parade) -> Int {
+  claim 0 <= result < parade.incomes.size
+  claim if 0.0 <= progress <= F64(parade.incomes.size - 1) {
+    (F64(result) - progress).abs() <= 0.500001
+  }
+
   progress.round().to_int_clamped(0, parade.people() - 1)
 }
 
@@ -30,6 +43,14 @@ pub fn place_at(progress: F64, parade: Parade) -> Int {
 // to make room. It goes by incomes before tax, since zooming in on a taxed giant would hide the
 // tax.
 pub fn Camera.following(before: Parade, after: Parade, progress: F64) -> Camera {
+  require before.incomes.size == after.incomes.size
+  claim every place in 0..=place_at(progress, before) {
+    before.incomes[place] <= result.ceiling and after.incomes[place] <= result.ceiling
+  }
+
+  claim never panics
+  claim terminates
+
   leaving = roomy_ceiling(before, place_at(progress.floor(), before))
   arriving = roomy_ceiling(before, place_at(progress.ceil(), before))
   wanted = leaving * (arriving / leaving).pow(ease(2.0 * (progress - progress.floor())))

@@ -1,4 +1,5 @@
 import ./parade { Income }
+import ./tax { Policy, redistribute }
 
 test "the camera pulls back for a giant, and the others shrink with them" {
   parade = Parade(List.filled(99, Income(1000)) + [1_000_000])
@@ -22,4 +23,32 @@ test "the shadow at the lamp always fits" (first: Income, others: List<Income>, 
   progress = F64(others.size) * F64(moment) / 255.0
   income = parade.incomes[place_at(progress, parade)]
   expect Camera.following(parade, parade, progress).height_of(F64(income), 500.0) <= 500.0
+}
+
+test "under any policy, every lit shadow and outline fits, and the camera stays put" (
+  first: Income,
+  others: List<Income>,
+  policy: Policy,
+  moment: u8,
+) {
+  before = Parade((others + [first]).sorted())
+  after = redistribute(before, policy.rate_in(before)).after
+  progress = F64(others.size) * F64(moment) / 255.0
+  following = Camera.following(before, after, progress)
+  expect following == Camera.following(before, before, progress)
+  for place, income in after.incomes {
+    if F64(place) > progress + 0.5 { break }
+    expect following.height_of(F64(max(income, before.incomes[place])), 500.0) <= 500.0
+  }
+}
+
+test "the camera only pulls back as the parade goes on" (first: Income, others: List<Income>) {
+  parade = Parade((others + [first]).sorted())
+  ceilings = List.filled_by(
+    4 * others.size + 1,
+    step => Camera.following(parade, parade, F64(step) / 4.0).ceiling,
+  )
+
+  // Rounding up a float may differ by a cent between the end of one step and the start of the next.
+  for step in 1..ceilings.size { expect ceilings[step] >= ceilings[step - 1] - 1 }
 }

@@ -57,6 +57,12 @@ pub fn Parade.average_walker(self) -> Int {
   claim @incomes[result] * @incomes.size >= @incomes.sum()
   claim every earlier in 0..result { @incomes[earlier] * @incomes.size < @incomes.sum() }
 
+  // The verdict relies on this when it says that everyone has exactly the mean.
+  claim (result == 0) == (every income in @incomes { income * @incomes.size == @incomes.sum() })
+
+  claim never panics
+  claim terminates
+
   (people, total) = (@people(), @total())
   @incomes.partition_point(income => income * people < total)
 }
