@@ -9,6 +9,15 @@ pub data Line { id: Int, name: Text, people: Int, before: Int, after: Int, chang
 pub Line is fields.Fields
 
 pub fn lines(town: Town, taxed: Parade) -> List<Line> {
+  require taxed.incomes.size == town.parade.incomes.size
+  claim result.size == town.census.brackets.size
+  claim every id, line in result {
+    line.people == town.census.brackets[id].people
+      and is_nearest_mean(line.before, held_by(town, town.parade, id), line.people)
+      and is_nearest_mean(line.after, held_by(town, taxed, id), line.people)
+      and line.before + line.change == line.after
+  }
+
   (had, have) = (totals(town, town.parade), totals(town, taxed))
   List.filled_by(town.census.brackets.size, id => {
     bracket = town.census.brackets[id]
@@ -24,9 +33,30 @@ pub fn lines(town: Town, taxed: Parade) -> List<Line> {
   })
 }
 
-fn mean(total: Int, people: Int) -> Int { (2 * total + people) / (2 * people) }
+// What a bracket's own people have between them, wherever they march.
+spec fn held_by(town: Town, parade: Parade, id: Int) -> Int {
+  require parade.incomes.size == town.bracket_at.size
+
+  range_list(0, parade.incomes.size)
+    .sum(place => if town.bracket_at[place] == id { parade.incomes[place] } else { 0 })
+}
+
+spec fn is_nearest_mean(cents: Int, total: Int, people: Int) -> Bool {
+  2 * (cents * people - total).abs() <= people
+}
+
+fn mean(total: Int, people: Int) -> Int {
+  require total >= 0 and people > 0
+  claim is_nearest_mean(result, total, people)
+
+  (2 * total + people) / (2 * people)
+}
 
 fn totals(town: Town, parade: Parade) -> List<Int> {
+  proved require parade.incomes.size == town.bracket_at.size
+  claim result.size == town.census.brackets.size
+  claim every id, total in result { total == held_by(town, parade, id) }
+
   var sums = List.filled(town.census.brackets.size, 0)
   for place, income in parade.incomes { sums[town.bracket_at[place]] += income }
   sums

@@ -7,3 +7,9 @@ test "brackets that overlap each keep their own people" {
   found = lines(town, Parade([275, 300, 475])).map(line => (line.before, line.after, line.change))
   expect found == [(400, 375, -25), (250, 300, 50)]
 }
+
+test "in a town with no income, each bracket's share is its share of the people" {
+  many = Bracket { name: "Many", people: 3, from: 0, to: 0 }
+  town = Town(Census { name: "Test", brackets: [many, Bracket { ..many, people: 1 }] })
+  expect lines(town, town.parade).map(line => line.share) == [0.75, 0.25]
+}
