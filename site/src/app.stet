@@ -1,5 +1,6 @@
 import widgets/dialog
 import widgets/toasts
+import ./drawing/lettering { Lettering, Painted }
 import ./state/lesson
 import ./views/about { About }
 import ./views/figures { Figures }
@@ -7,6 +8,8 @@ import ./views/policy { PolicyPanel }
 import ./views/theater { Theater }
 import ./views/town_bar { TownBar }
 import ./views/verdict { Verdict }
+
+with Lettering = Painted {}
 
 view Page() {
   <main class="dark">

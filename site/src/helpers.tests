@@ -1,15 +1,22 @@
 // Ways for the page tests to read the canvas, and to enter a town.
 import test_tabs { BrowserTab, TestColor, css }
+import ./drawing/lettering { Lettering }
+import ./drawing/pen { Pen }
 
 pub const ink = TestColor { r: 0x17, g: 0x10, b: 0x29, a: 255 }
 pub const crimson = TestColor { r: 0xb3, g: 0x12, b: 0x3f, a: 255 }
 
-// The colors a few pixels below and above a point of the street. It's `height` above the ground and
-// `left` of the lamp, as shares of the room that there is for shadows.
-pub fn colors_around(tab: BrowserTab, height: F64, left: F64 = 0.0) -> (TestColor, TestColor) {
+// The point of the street that's `height` above the ground and `left` of the lamp, as shares of the
+// room that there is for shadows.
+pub fn street_point(tab: BrowserTab, height: F64, left: F64 = 0.0) -> (F64, F64) {
   box = tab.bounding_box(css("canvas"))
   (ground, room) = (box.height - 68.0, box.height - 92.0)
-  (x, y) = (box.width * 0.7 - left * room, ground - height * room)
+  (box.width * 0.7 - left * room, ground - height * room)
+}
+
+// The colors a few pixels below and above that point.
+pub fn colors_around(tab: BrowserTab, height: F64, left: F64 = 0.0) -> (TestColor, TestColor) {
+  (x, y) = street_point(tab, height, left: left)
   (tab.color_at(css("canvas"), x, y + 3.0), tab.color_at(css("canvas"), x, y - 3.0))
 }
 
@@ -19,11 +26,34 @@ pub fn has_shadow(tab: BrowserTab, height: F64, color: TestColor, left: F64 = 0.
   below == color and above != color
 }
 
-pub fn plot_color(tab: BrowserTab, people: F64, income: F64) -> TestColor {
+pub fn plot_point(tab: BrowserTab, people: F64, income: F64) -> (F64, F64) {
   box = tab.bounding_box(css("canvas"))
   height = box.height - 92.0
-  (x, y) = (56.0 + people * (box.width - 56.0 - 0.12 * height), 36.0 + (1.0 - income) * height)
+  (56.0 + people * (box.width - 56.0 - 0.12 * height), 36.0 + (1.0 - income) * height)
+}
+
+pub fn plot_color(tab: BrowserTab, people: F64, income: F64) -> TestColor {
+  (x, y) = plot_point(tab, people, income)
   tab.color_at(css("canvas"), x, y)
+}
+
+pub data Unpainted {}
+
+pub Unpainted is Lettering {
+  fn write(self, _pen: Pen, _text: Str, _x: F64, _y: F64) {}
+}
+
+pub data Label { text: Text, x: F64, y: F64 }
+
+// What the page writes on the canvas during a step. The test needs `with Lettering = Unpainted {}`.
+pub fn written_by(step: fn()) -> List<Label> {
+  earlier = Lettering.write.calls.size
+  step()
+  Lettering.write.calls[earlier..].map(call => Label {
+    text: call.args.text,
+    x: call.args.x,
+    y: call.args.y,
+  })
 }
 
 // Each bracket is a head count, a lowest income and a highest.

@@ -1,6 +1,7 @@
 // Small helpers for drawing. Lengths are in CSS pixels.
 import browser
 import math { tau }
+import ./lettering { Lettering }
 
 pub type Pen = CanvasRenderingContext2D
 
@@ -51,7 +52,7 @@ pub fn label(pen: Pen, text: Str, x: F64, y: F64, color: Str, align: CanvasTextA
   pen.text_align = align
   pen.text_baseline = :middle
   pen.fill_style = color
-  pen.fill_text(text, x, y)
+  Lettering.write(pen, text, x, y)
 }
 
 const label_font = "600 13px system-ui, sans-serif"

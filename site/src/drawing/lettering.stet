@@ -1,0 +1,14 @@
+// All the canvas's words go through this port, since a test can't read them from its pixels.
+import browser
+
+pub port Lettering {
+  write(pen: CanvasRenderingContext2D, text: Str, x: F64, y: F64)
+}
+
+pub data Painted {}
+
+pub Painted is Lettering {
+  fn write(self, pen: CanvasRenderingContext2D, text: Str, x: F64, y: F64) {
+    pen.fill_text(text, x, y)
+  }
+}

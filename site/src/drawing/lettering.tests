@@ -1,0 +1,74 @@
+import test_tabs { css, open_tab }
+import ../helpers { Label, Unpainted, plot_point, street_point, written_by }
+
+with test_tabs
+
+fn is_near(pixels: F64, expected: F64) -> Bool { (pixels - expected).abs() < 0.5 }
+
+fn texts(labels: [Label]) -> List<Text> { labels.map(label => label.text) }
+
+test "each sum on the street is written just over its own height" with Lettering = Unpainted {} {
+  tab = open_tab("/")
+  tab.type("Flat tax", each("0", "50"))
+  labels = written_by(() => tab.type("Walker at the lamp", "1"))
+  expect texts(labels) == ["$50k", "$100k", "$150k", "Mean $82,625"]
+
+  // The room for shadows stands for $161,236 here.
+  for at, (dollars, gap) in [(50e3, 10.0), (100e3, 10.0), (150e3, 10.0), (82_625.0, 15.5)] {
+    expect is_near(labels[at].y + gap, street_point(tab, dollars / 161_236.0).1)
+  }
+}
+
+test "the sums grow as the camera pulls back" with Lettering = Unpainted {} {
+  tab = open_tab("/")
+  expect texts(written_by(() => tab.type("Flat tax", "90")))
+    == ["$1M", "$2M", "$3M", "$4M", "$5M", "Mean $82,625", "The average walker"]
+}
+
+test "the average walker is named once they reach the lamp" with Lettering = Unpainted {} {
+  (width, name) = each((1280, "The average walker"), (390, "Average"))
+  tab = open_tab("/")
+  tab.resize(width, 800)
+  expect not texts(written_by(() => tab.type("Walker at the lamp", "343"))).has(name)
+  expect texts(written_by(() => tab.type("Walker at the lamp", "344"))).has(name)
+}
+
+test "under each fifth of the curve is what it holds after tax" with Lettering = Unpainted {} {
+  tab = open_tab("/")
+  tab.set_reduced_motion(true)
+  tab.click("End to end")
+  floor = plot_point(tab, 0.0, 0.0).1
+  under = written_by(() => tab.type("Flat tax", "50")).filter(label => label.y > floor)
+  expect texts(under)
+    == ["11.6%", "13.1%", "14.4%", "16.5%", "44.5%", "What each fifth holds, poorest first"]
+  for fifth, middle in [0.1, 0.3, 0.5, 0.7, 0.9] {
+    expect is_near(under[fifth].x, plot_point(tab, middle, 0.0).0)
+  }
+}
+
+test "the curve's scale runs from nothing up to everything" with Lettering = Unpainted {} {
+  tab = open_tab("/")
+  tab.set_reduced_motion(true)
+  edge = plot_point(tab, 0.0, 0.0).0
+  scale = written_by(() => tab.click("End to end")).filter(label => label.x < edge)
+  expect texts(scale) == ["0%", "20%", "40%", "60%", "80%", "100%"]
+  for step, label in scale {
+    expect is_near(label.y, plot_point(tab, 0.0, 0.2 * F64(step)).1)
+  }
+}
+
+test "the curve's key has the untaxed line only under a tax" with Lettering = Unpainted {} {
+  tab = open_tab("/")
+  tab.set_reduced_motion(true)
+  tab.click("End to end")
+  expect texts(written_by(() => tab.type("Flat tax", "50"))).has("Before the tax")
+  expect not texts(written_by(() => tab.type("Flat tax", "0"))).has("Before the tax")
+}
+
+test "the page's own lettering paints pale words on the mean's crimson plate" {
+  tab = open_tab("/")
+  right = tab.bounding_box(css("canvas")).width
+  y = street_point(tab, 82_625.0 / 5_718_988.0).1 - 16.0
+  greens = List.filled_by(40, step => tab.color_at(css("canvas"), right - 20.0 - F64(step), y).g)
+  expect greens.any(green => green < 40) and greens.any(green => green > 150)
+}
