@@ -70,3 +70,9 @@ pub fn enter_town(tab: BrowserTab, name: Str, brackets: [(Str, Str, Str)]) {
 
   tab.click("Line them up")
 }
+
+// Six people with nothing, and two with $400.03. Counting from 0, the middle walker is at place 4
+// and the average one at 6. A full tax leaves six cents over, which makes place 2 the average one.
+pub fn enter_eight(tab: BrowserTab) {
+  enter_town(tab, "Eight", [("6", "0", ""), ("2", "400.03", "")])
+}

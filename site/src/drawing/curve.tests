@@ -23,3 +23,19 @@ test "in a town of any size, each piece begins where the last one ended" {
 
   expect (end.0 - 100.0).hypot(end.1) < 1e-9
 }
+
+test "while the shadows climb, they keep one scale, and the tallest stack just fits" (
+  others: List<Income>,
+  moment: u8,
+) {
+  incomes = (others + [1]).sorted()
+  climbing = pieces(square, Parade(incomes), F64(moment) / 255.0, 0.0)
+  expect climbing.all(piece => -1e-6 < piece.head.1 and piece.feet.1 <= 100.0)
+
+  giant = climbing[climbing.size - 1]
+  expect giant.head.1 < 1e-6
+  per_cent = (giant.feet.1 - giant.head.1) / F64(incomes[others.size])
+  for piece in climbing.filter(it => it.is_single) {
+    expect (piece.feet.1 - piece.head.1 - per_cent * F64(incomes[piece.place])).abs() < 1e-6
+  }
+}

@@ -1,5 +1,5 @@
 import test_tabs { TestColor, css, open_tab, wait }
-import ../helpers { crimson, enter_town, has_shadow, ink, plot_color }
+import ../helpers { crimson, enter_eight, enter_town, has_shadow, ink, plot_color, plot_point }
 
 with test_tabs
 
@@ -49,4 +49,31 @@ test "the dot and the caption read the taxed curve at the same walker" {
   tab.type("Walker at the lamp", "2")
   expect plot_color(tab, 0.5, 0.25) == cream
   expect tab.texts(css(".caption strong")) == ["The poorest 50% hold 25% of the income."]
+}
+
+test "end to end, the average walker's shadow is the only crimson one" {
+  tab = open_tab("/")
+  tab.set_reduced_motion(true)
+  enter_eight(tab)
+  tab.click("End to end")
+
+  // Each is read at the chest, which is clear of the crimson dot at the waist.
+  expect [plot_color(tab, 6.7 / 8.0, 0.35), plot_color(tab, 7.7 / 8.0, 0.85)] == [crimson, ink]
+  tab.type("Flat tax", "100")
+  chests = List.filled_by(8, place => (F64(place) + 0.7) / 8.0)
+  expect chests.map(chest => plot_color(tab, chest, chest))
+    == [ink, ink, crimson, ink, ink, ink, ink, ink]
+}
+
+test "on a crowd's curve, the dot and the tag go to whoever is average after the tax" {
+  tab = open_tab("/")
+  tab.set_reduced_motion(true)
+  enter_town(tab, "Hundred", [("99", "0", ""), ("1", "100.30", "")])
+  tab.click("End to end")
+  tab.type("Flat tax", "100")
+
+  // The last 30 walkers get a leftover cent.
+  expect plot_color(tab, 0.705, 0.705) == crimson
+  (x, y) = plot_point(tab, 0.705, 0.705)
+  expect tab.color_at(css("canvas"), x - 70.0, y - 66.0) == crimson
 }

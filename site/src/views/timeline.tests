@@ -1,4 +1,5 @@
-import test_tabs { css, open_tab, wait }
+import test_tabs { BrowserTab, css, open_tab, wait }
+import ../helpers { enter_eight }
 
 with test_tabs
 
@@ -57,10 +58,25 @@ test "someone who prefers less motion goes straight to a stop" {
   expect tab.value(slider) == "201"
 }
 
-test "the middle and the average walker are marked along the slider" {
-  tab = open_tab("/")
+fn marked_places(tab: BrowserTab, last_place: F64) -> List<F64> {
   track = tab.bounding_box(css(".track"))
   marks = tab.bounding_boxes(css(".track i"))
-  places = marks.map(mark => ((mark.x + mark.width / 2.0 - track.x) / track.width * 399.0).round())
-  expect places == [200.0, 343.0]
+  marks.map(mark => ((mark.x + mark.width / 2.0 - track.x) / track.width * last_place).round())
+}
+
+test "the middle and the average walker are marked along the slider" {
+  expect marked_places(open_tab("/"), 399.0) == [200.0, 343.0]
+}
+
+test "when a full tax moves the average walker, the stop and the mark follow the verdict" {
+  tab = open_tab("/")
+  tab.set_reduced_motion(true)
+  enter_eight(tab)
+  tab.type("Flat tax", "100")
+  expect marked_places(tab, 7.0) == [4.0, 2.0]
+  expect tab.bounding_box(css(".track .average")).x < tab.bounding_box(css(".track .middle")).x
+
+  tab.click("Average")
+  expect tab.value(slider) == "3"
+  expect tab.texts(css(".clock strong, .verdict strong")) == ["15:00", "15:00"]
 }
