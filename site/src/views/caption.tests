@@ -1,4 +1,5 @@
 import test_tabs { css, open_tab }
+import ../helpers { enter_town }
 
 with test_tabs
 
@@ -25,4 +26,15 @@ test "under a tax, the caption shows the walker's sums" {
     "Odd-jobbers · $27,675 · walker 1 of 400",
     "$4,125 (the outline) − $1,237.50 tax + $24,787.50 dividend",
   ]
+}
+
+test "the caption explains a missing shadow, and reads the curve for the last walker alone" {
+  tab = open_tab("/")
+  enter_town(tab, "Three", [("1", "0", ""), ("1", "100", ""), ("1", "300", "")])
+  tab.type("Walker at the lamp", "1")
+  expect tab.texts(css(".caption .muted")) == ["With no income, this walker casts no shadow."]
+  tab.type("Walker at the lamp", "2")
+  tab.click("End to end")
+  expect tab.texts(css(".caption p"))
+    == ["The poorest 66.7% hold 25% of the income.", "The last walker holds 75%."]
 }

@@ -1,4 +1,5 @@
 import test_tabs { css, open_tab }
+import ../helpers { enter_eight, enter_town }
 
 with test_tabs
 
@@ -36,4 +37,21 @@ test "the end of either slider makes everyone equal, and its start undoes that" 
   tab.press_in(slider, "home")
   expect tab.texts(css(".setting")) == ["Flat tax 0%", "Equal dividend $0"]
   expect tab.texts(css(".verdict strong")) == ["51:27"]
+}
+
+test "the dividend's last notch shares everything, even if the mean is just over a round sum" {
+  tab = open_tab("/")
+  enter_eight(tab)
+  tab.press_in("Equal dividend", "end")
+  expect tab.texts(css(".setting")) == ["Flat tax 100%", "Equal dividend $100"]
+  expect tab.texts(css(".accounts dd")) == ["$800.06", "$800.06", "$800.06", "6", "6", "2"]
+}
+
+test "the page keeps every cent of sums that are too large for a JavaScript number" {
+  set_time_limit(120s)
+  tab = open_tab("/")
+  enter_town(tab, "Vast", [("99,999", "999,999,999.37", ""), ("1", "1,000,000,000", "")])
+  tab.type("Flat tax", "93")
+  expect tab.texts(css(".accounts dd"))[..4]
+    == ["$99,999,999,937,000.63", "$99,999,999,937,000.63", "$92,999,999,942,000.58", "58"]
 }

@@ -1,7 +1,7 @@
 // The room for shadows stands for 1.9 times the mean, which is $82,625 in Millbrook, plus 1.03
 // times the income that's at the lamp.
 import test_tabs { BrowserTab, css, open_tab, wait }
-import ../helpers { colors_around, crimson, has_shadow, ink }
+import ../helpers { colors_around, crimson, enter_town, has_shadow, ink, street_point }
 
 with test_tabs
 
@@ -34,6 +34,21 @@ test "a tax shortens a giant and lengthens the poor, while the camera stays put"
   expect has_shadow(tab, 2.741 / 5.719, ink)
   tab.type("Walker at the lamp", "1")
   expect has_shadow(tab, 43_375.0 / 161_236.0, ink)
+}
+
+test "a dividend lengthens the poor as a tax does" {
+  tab = open_tab("/")
+  tab.type("Walker at the lamp", "1")
+
+  // A dividend of $40,000 costs this walker $1,997 of their $4,125.
+  tab.type("Equal dividend", "80")
+  expect has_shadow(tab, 42_128.0 / 161_236.0, ink)
+}
+
+test "another town of the same size is painted afresh" {
+  tab = open_tab("/")
+  enter_town(tab, "Level", [("400", "100", "")])
+  expect has_shadow(tab, 100.0 / 293.0, ink)
 }
 
 test "a taxed giant leaves a pale outline at the old height" {
@@ -77,6 +92,15 @@ test "the crimson line is at the height of the mean" {
   height = tab.bounding_box(css("canvas")).height
   y = height - 68.0 - (height - 92.0) * 82_625.0 / 161_236.0
   expect least_green(tab, y) < least_green(tab, y - 4.0) - 40
+}
+
+test "the ruler's pale lines are at the heights of round sums" {
+  tab = open_tab("/")
+  for millions in 3..=5 {
+    y = street_point(tab, F64(millions) / 5.719).1
+    greens = [-3.0, -0.5, 0.5].map(down => tab.color_at(css("canvas"), 3.0, y + down).g)
+    expect max(greens[1], greens[2]) > greens[0] + 10
+  }
 }
 
 test "dragging the street pulls the line back, and it stays where it's let go" {
