@@ -173,7 +173,6 @@ pub proof fn rounding_moves_nobody_by_two_cents(town: Parade, rate: Rate, place:
   spec received = payout.after.incomes[place] - town.incomes[place] + paid
   prove -people < received * people - payout.pot < people
   prove -scale < (received * people - payout.pot) * rate.whole < scale
-  prove 0 <= (paid * rate.whole - town.incomes[place] * rate.part) * people < scale
 }
 
 proof fn rounding_adds_under_a_cent_each(incomes: [Income], rate: Rate) {
