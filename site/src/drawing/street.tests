@@ -1,5 +1,5 @@
 // Compares the street's pixels with a plain model of where each shadow should end.
-import test_tabs { BrowserTab, TestColor, css, open_tab }
+import test_tabs { BrowserTab, TestColor, css, open_blank_tab, open_tab }
 import ../helpers { Unpainted, colors_around, enter_eight, has_shadow, ink, street_point }
 import ../rules/census { Census, Town }
 import ../rules/towns
@@ -28,6 +28,15 @@ fn heads(tab: BrowserTab, incomes: [Int], percent: Int) -> List<(F64, F64)> {
 fn incomes_in(town: Census) -> List<Int> { Town(town).parade.incomes.map(income => Int(income)) }
 
 const eight: List<Int> = [0, 0, 0, 0, 0, 0, 40_003, 40_003]
+const pink = TestColor { r: 0xff, g: 0x6b, b: 0x8b, a: 255 }
+
+// On this screen, even a bar that's half a CSS pixel wide fills some pixels completely.
+fn open_sharp_tab() -> BrowserTab {
+  tab = open_blank_tab()
+  tab.resize(1280, 800, pixel_ratio: 4.0)
+  tab.visit("/")
+  tab
+}
 
 fn pixel(tab: BrowserTab, x: F64, y: F64) -> TestColor { tab.color_at(css("canvas"), x, y) }
 
@@ -37,8 +46,7 @@ fn is_shadow(color: TestColor) -> Bool { color.g < 40 }
 test "in the opening picture, every shadow is within a pixel of its height, however narrow" {
   set_time_limit(120s)
   percent = each(0, 50)
-  tab = open_tab("/")
-  tab.resize(1280, 800, pixel_ratio: 3.0)
+  tab = open_sharp_tab()
   tab.type("Flat tax", "{percent}")
   mean_y = street_point(tab, 82_625.0 / 5_718_988.0).1
   in_sight = heads(tab, incomes_in(towns.millbrook), percent).filter(head => head.0 > 1.0)
@@ -75,18 +83,21 @@ test "the average walker alone has the crimson shadow, the pink coat and the tag
   expect has_tag(tab, tops[average])
 
   (lamp_x, ground) = street_point(tab, 0.0)
-  pink = TestColor { r: 0xff, g: 0x6b, b: 0x8b, a: 255 }
   expect tops.filter(((x, _)) => pixel(tab, lamp_x + 0.95 * (x - lamp_x), ground + 16.0) == pink)
     == [tops[average]]
 }
 
-test "the tag finds the average walker in a crowd that's too dense for figures" {
+test "the average walker is still marked in a crowd that's too dense for figures" {
+  set_time_limit(120s)
   name = each("Millbrook", "Unicorn Valley")
   town = towns.samples.first_where(sample => sample.name == name) else panic("it's a sample")
-  tab = open_tab("/")
+  tab = open_sharp_tab()
   tab.type("Town", name)
   head = heads(tab, incomes_in(town), 0)[Town(town).parade.average_walker()]
   expect has_pointer(tab, head) and has_tag(tab, head)
+
+  (lamp_x, ground) = street_point(tab, 0.0)
+  expect pixel(tab, lamp_x + 0.95 * (head.0 - lamp_x), ground + 11.0) == pink
 }
 
 test "a giant casts no shadow until the camera has room for it" {

@@ -14,7 +14,8 @@ const narrowest_figure = 3.0
 // Someone who's in the picture. `lane` is how many pixels wide their part of the street is.
 pub data Walker { place: Int, x: F64, lane: F64, outline: Path2D?, is_average: Bool }
 
-// Everyone in the picture, richest first. Where several share a pixel, the richest stands for them.
+// Everyone in the picture, richest first. Where several share a pixel, the richest stands for them,
+// but the walker at the lamp and the average one are never left out.
 pub fn in_view(shot: Shot, before: Parade, after: Parade, march: March) -> List<Walker> {
   progress = march.progress
   (lit, average) = (place_at(progress, before), after.average_walker())
@@ -32,7 +33,13 @@ pub fn in_view(shot: Shot, before: Parade, after: Parade, march: March) -> List<
     found.push(Walker { place, x, lane: max(lane, 1.0), outline, is_average: place == average })
 
     next = place - (1.0 / lane).to_int_clamped(1, before.people())
-    place = if place > lit { max(next, lit) } else { next }
+    place = if place > lit {
+      max(next, lit)
+    } else if place > average {
+      max(next, average)
+    } else {
+      next
+    }
   }
 
   found
