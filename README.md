@@ -28,34 +28,52 @@ the show lasts a minute or two, but all of them are counted.
 
 ## Its rules
 
-The proofs cover every town and every rate, for calls that return. That they don't panic is only
-tested, up to the largest town.
+The proofs cover every town within the limits, and every setting of the sliders. The limits are
+checked at run time, as a town is typed, loaded or linked. The proofs stop at plain values: that the
+page passes them the right town, and shows their answers, is only tested.
+
+Lining up a town, finding the rate, redistributing, finding the average walker and aiming the camera
+are also proved to end without a panic. The other proofs are about calls that return.
 
 **Redistribution keeps the town's total to the cent.** Each tax is rounded up to a cent, and the pot
 is shared equally. The leftover cents go one each to the last walkers, who paid the most.
 - Proved: the total doesn't change, and each person gets exactly what that rule says. Nobody changes
-  place, the poorest walker never loses, and the richest never gains.
-- Only tested: turning a slider's setting into a rate, and that a dividend which the town can afford
-  is paid exactly.
+  place, the poorest walker never loses, and the richest never gains. Everyone ends less than two
+  cents from what they'd have if cents could be split.
+- Proved: the tax is the chosen percent. A dividend that the town can afford is paid exactly, and
+  otherwise it pays the most that it can. Zero on either slider changes nothing, and sharing
+  everything leaves everyone within a cent of the mean.
+- Only tested: which percent or sum a slider's notch stands for, and that the other slider follows.
 
 **The marked average walker is the first whose income reaches the mean.** That's the exact mean, and
 not a rounded one.
-- Proved: there always is such a walker, and the one that's found is the first.
-- Only tested: that the page marks that walker, and the time that it gives for them.
+- Proved: there always is such a walker, and the one that's found is the first. They lead the parade
+  only if everyone has exactly the mean.
+- Only tested: that the street, the curve, the slider's mark, the Average stop and the verdict all
+  point to that walker, by incomes after the tax, and the time that's given for them.
 
 **Everyone marches, from poorest to richest.**
-- Proved: a parade is always in order, before the tax and after it. Each bracket lines up just its
-  head count, with incomes inside its range.
-- Only tested: that they're spread evenly, and reading what's typed, pasted, saved or linked.
+- Proved: a parade is always in order, before the tax and after it. In every town, each bracket has
+  just its head count, with incomes inside its range, even where brackets overlap.
+- Only tested: reading what's typed, pasted, saved or linked, and that a whole bracket is spread
+  evenly. The proof of that stops at the formula for one person's income.
 
 **Giants are never shortened to fit.** All the shadows in a picture share one scale.
-- Proved: on the street, the income that the camera makes room for is at least that of everyone up
-  to the walker that it's framing, both before the tax and after it.
-- Only tested: that it frames the walker at the lamp, and that the shadows are painted to its scale,
-  which the tests read back from the canvas's pixels.
+- Proved: the street's camera has room for the walker who is nearest the lamp, and for all who have
+  passed it, both before the tax and after it. An income that it has room for gets a height that's
+  in proportion and fits, to a millionth of a pixel, in a picture up to a million pixels tall.
+- Only tested: that the camera doesn't pull back too far, that nobody else casts a shadow, and that
+  the shadows are painted at those heights, which the tests read from the canvas's pixels. The scale
+  of the shadows that lie end to end is only tested too.
 
-The curve, the shares, the Gini coefficient, the table of brackets and the controls are only tested.
-The lettering on the canvas has only been checked by eye.
+**The figures describe the parade that's on show.**
+- Proved: the counts of who gains and who loses are right. In the table, a bracket's means before and
+  after are those of its own people, to the nearest cent.
+- Only tested: the curve, the shares and the Gini coefficient.
+
+The controls, and how sums are written, are only tested. So are the figures and tags on the canvas,
+for what they say and where they stand. That they're legible and don't overlap, and the look of the
+scenery, have only been checked by eye.
 
 ## Choices that the brief left open
 
@@ -71,7 +89,8 @@ The lettering on the canvas has only been checked by eye.
 ## The code
 
 In site/src, rules/ has the plain functions and their claims, state/ has the vars, drawing/ paints
-the canvas, and views/ has the markup.
+the canvas, and views/ has the markup. The canvas's words go through the port in
+drawing/lettering.stet, so that tests can read them.
 
 It uses Stet's look, data table, tabs, dialogs, toasts, icons and gestures. It leaves out these:
 - extra/zoomable, since the camera has to follow the giants and not the reader.
