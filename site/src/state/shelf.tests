@@ -46,3 +46,24 @@ test "a sample that's submitted unchanged isn't saved" {
   tab.click("Line them up")
   expect tab.count(css("[aria-label=Town] option")) == sample_count
 }
+
+test "a town that's started from nothing doesn't quietly replace the one that was on show" {
+  tab = open_tab("/")
+  enter_town(tab, "", [("3", "50", "")])
+  enter_town(tab, "", [("7", "50", "")])
+  expect tab.is_visible("Replace your saved Our town?")
+  tab.click("Replace")
+  expect tab.value("Walker at the lamp") == "7"
+  expect tab.count(css("[aria-label=Town] option")) == sample_count + 1
+}
+
+test "after Back, the editor still forgets the town that's in its form" {
+  tab = open_tab("/")
+  enter_town(tab, "First", [("3", "50", "")])
+  enter_town(tab, "Second", [("7", "50", "")])
+  tab.click("Edit the town")
+  tab.back()
+  tab.click("Forget this town")
+  tab.click("Forget")
+  expect tab.texts(css("[aria-label=Town] option"))[sample_count..] == ["First (saved)"]
+}
