@@ -1,5 +1,7 @@
-import test_tabs { css, open_tab }
+import json
+import test_tabs { BrowserTab, css, open_tab }
 import ../helpers { enter_town }
+import ../rules/census { Bracket }
 
 with test_tabs
 
@@ -66,4 +68,66 @@ test "after Back, the editor still forgets the town that's in its form" {
   tab.click("Forget this town")
   tab.click("Forget")
   expect tab.texts(css("[aria-label=Town] option"))[sample_count..] == ["First (saved)"]
+}
+
+fn town_of(name: Str, people: Int) -> Census {
+  Census { name, brackets: [Bracket { name: "Bracket 1", people, from: 500, to: 500 }] }
+}
+
+// The page hears this as another tab's write. Each town is a name and a head count.
+fn store(tab: BrowserTab, counts: Map<Text, Int>) {
+  tab.store(:local, "towns", json.encode(counts.map((name, people) => town_of(name, people))))
+}
+
+fn stored(tab: BrowserTab) -> Map<Text, Int> {
+  found = json.decode<List<Census>>(tab.stored(:local, "towns") else "[]")
+  Map.of(found, town => (Text(town.name), Int(town.brackets[0].people)))
+}
+
+// What can happen between opening the editor and submitting it.
+type Detour = start_from_nothing | go_back | save_in_another_tab
+
+// Opens B, takes the detours, and saves nine people as `name`. It says no to any question.
+fn check_saving(tab: BrowserTab, detours: [Detour], name: Str) {
+  var expected = Map<Text, Int>()
+  expected["A"] = 1
+  expected["B"] = 2
+  store(tab, expected)
+  tab.type("Town", "A (saved)")
+  tab.type("Town", "B (saved)")
+  tab.click("Edit the town")
+
+  for detour in detours {
+    match detour {
+      :start_from_nothing => tab.click("Start from nothing")
+      :go_back => tab.back()
+      :save_in_another_tab => {
+        expected["B"] = 3
+        store(tab, expected)
+      }
+    }
+  }
+
+  tab.type("Town name", name)
+  tab.paste("People, row 1", "9\t5")
+  tab.click("Line them up")
+
+  is_edit = name == "B" and detours.all(detour => detour == :go_back)
+  if expected.has(name) and not is_edit {
+    expect tab.is_visible("Replace your saved {name}?")
+    for button in ["Keep editing", "Cancel", "Discard"] { tab.click(button) }
+  } else {
+    expected[name] = 9
+  }
+
+  expect stored(tab) == expected
+}
+
+test "without a question, a saved town is only ever replaced by an edit of itself" {
+  set_time_limit(120s)
+  name = each("A", "B", "C")
+  tab = open_tab("/")
+  for subset in 0..(1 << Detour.all.size) {
+    check_saving(tab, Detour.all.filter(detour => (subset >> Int(detour)) % 2 == 1), name)
+  }
 }
