@@ -15,7 +15,8 @@ pub table Field | label: Str       | hint: Str {
   to            | "Highest income" | "The same"
 }
 
-pub data Draft { name: Text, rows: List<Row> }
+// `source` is the town that it was filled in from, unless it was started from nothing.
+pub data Draft { name: Text, rows: List<Row>, source: Census? = none }
 
 // `cell` is the id of the row to mend, and its field.
 pub data Problem { message: Text, cell: (Int, Field)? = none }
@@ -37,7 +38,7 @@ pub fn Draft.of(town: Census) -> Draft {
     rows.push(Row { id, name: bracket.name, people, from: money(bracket.from), to })
   }
 
-  Draft { name: town.name, rows }
+  Draft { name: town.name, rows, source: town }
 }
 
 pub fn Draft.blank() -> Draft { Draft { name: "", rows: [Row { id: 0 }] } }

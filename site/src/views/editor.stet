@@ -25,7 +25,7 @@ pub view Editor(town: Census, on.close) {
     }
 
     if not towns.samples.has(entered) {
-      if not await may_save(entered, town) { return }
+      if not await may_save(entered, @typed.source) { return }
       shelf.keep(entered)
     }
 
@@ -97,10 +97,10 @@ pub view Editor(town: Census, on.close) {
   </dialog.AlertDialog>
 }
 
-// Asks before replacing any saved town but the one that was opened.
-fn may_save(entered: Census, opened: Census) -> Bool {
+// Asks before replacing any saved town but the one that's being edited.
+fn may_save(entered: Census, source: Census?) -> Bool {
   namesake = shelf.named(entered.name) else return true
-  if namesake == opened or namesake == entered { return true }
+  if source == namesake or namesake == entered { return true }
   await dialog.confirm(
     "Replace your saved {entered.name}?",
     accept: "Replace",

@@ -2,24 +2,26 @@
 import browser
 import icons { Icon }
 import widgets/toasts
+import ../rules/census { Census }
 import ../rules/towns
 import ../state/lesson
 import ../state/shelf
 import ./editor { Editor }
 
 pub view TownBar() {
-  var is_editing = false
+  // The editor keeps to the town that it opened, since Back can change the one that's on show.
+  var editing: Census? = none
 
   <div class="town-bar">
     <TownChoice/>
-    <button on.click={@is_editing = true}><Icon name={icons.pencil}/>"Edit the town"</button>
+    <button on.click={@editing = lesson.town.census}><Icon name={icons.pencil}/>"Edit the town"</button>
     <button on.click={lesson.visit(towns.invent(Random.below(1_000_000_000)))}>
       <Icon name={icons.dices}/>"Invent a town"
     </button>
     <button class="ghost" on.click={copy_link()}><Icon name={icons.link}/>"Copy link"</button>
   </div>
-  if @is_editing {
-    <Editor town={lesson.town.census} on.close={@is_editing = false}/>
+  if @editing is some(town) {
+    <Editor town={town} on.close={@editing = none}/>
   }
 }
 
