@@ -85,3 +85,24 @@ test "a paste that doesn't fit changes nothing, and says why" {
   expect tab.value("People, row 1") == "40"
   expect tab.has_text(css(".toast"), "don't fit")
 }
+
+test "a reload asks before it throws away what was typed" {
+  tab = open_tab("/")
+  tab.click("Edit the town")
+  tab.type("People, row 1", "7")
+  tab.reload()
+  expect tab.browser_messages() == ["Leave site?"]
+}
+
+test "Start from nothing asks before it throws away what was typed" {
+  tab = open_tab("/")
+  tab.click("Edit the town")
+  tab.type("People, row 1", "7")
+  tab.click("Start from nothing")
+  tab.click("Keep editing")
+  expect tab.value("People, row 1") == "7"
+
+  tab.click("Start from nothing")
+  tab.click("Discard")
+  expect tab.value("People, row 1") == "" and tab.is_focused("Town name")
+}
