@@ -1,4 +1,4 @@
-import test_tabs { css, open_tab }
+import test_tabs { BrowserTab, css, open_tab }
 import ../helpers { enter_town }
 
 with test_tabs
@@ -105,4 +105,40 @@ test "Start from nothing asks before it throws away what was typed" {
   tab.click("Start from nothing")
   tab.click("Discard")
   expect tab.value("People, row 1") == "" and tab.is_focused("Town name")
+}
+
+type Move = click(Text) | escape | reload | back | go_elsewhere
+
+fn make(tab: BrowserTab, move: Move) {
+  match move {
+    :click(button) => tab.click(button)
+    :escape => tab.press("escape")
+    :reload => tab.reload()
+    :back => tab.back()
+    :go_elsewhere => tab.visit("/?elsewhere")
+  }
+}
+
+// The buttons are read from the form, so that one that's added later is tried too.
+test "whatever is done next, typing is kept or warned about, and nothing else is warned about" {
+  set_time_limit(120s)
+  has_typed = each(true, false)
+  tab = open_tab("/")
+  enter_town(tab, "Room 12", [("3", "50", "")])
+  tab.click("Edit the town")
+  buttons = tab.texts(css("form button")).filter(text => not text.is_empty())
+
+  for move in buttons.map(text => Move.click(text)) + [:escape, :reload, :back, :go_elsewhere] {
+    tab.visit("/")
+    tab.type("Town", "Room 12 (saved)")
+    tab.click("Edit the town")
+    if has_typed { tab.type("Town name", "Room 13") }
+    earlier = tab.browser_messages().size
+    make(tab, move)
+
+    is_warned =
+      tab.browser_messages().size > earlier or tab.count(css("dialog"), showing: "changes") > 0
+    is_kept = tab.screen().contains("Room 13") and tab.count(css("dialog")) < 2
+    expect (move, is_warned or is_kept) == (move, has_typed)
+  }
 }
