@@ -1,5 +1,6 @@
 // The dialog in which a teacher enters a town. Nothing on the page changes until it's submitted.
 import icons { Icon }
+import router
 import widgets/dialog
 import ../rules/census { Census, max_brackets }
 import ../rules/draft { Draft, Problem }
@@ -8,12 +9,21 @@ import ../state/lesson
 import ../state/shelf
 import ./bracket_fields { BracketFields, focus_cell }
 
+const discard_question = "Discard your changes?"
+
 pub view Editor(town: Census, on.close) {
   var typed = Draft.of(town)
   var was_refused = false
 
   // Nobody is told off for a form that they haven't finished.
   live problem = if @was_refused { problem_in(@typed) } else { none }
+  live has_changes = @typed != Draft.of(town) and @typed != Draft.blank()
+
+  task guard_changes {
+    run while @has_changes
+
+    await router.ask_before_leaving(discard_question)
+  }
 
   action submit() {
     skip if running
@@ -36,7 +46,7 @@ pub view Editor(town: Census, on.close) {
   action forget() {
     skip if running
 
-    if await dialog.confirm("Forget {town.name}?", accept: "Forget", is_destructive: true) {
+    if await may_forget(town, @has_changes) {
       shelf.forget(town)
       lesson.visit(towns.millbrook)
       await on.close()
@@ -49,7 +59,10 @@ pub view Editor(town: Census, on.close) {
     if @typed.rows.last() is some(row) { focus_cell(row.id, :name) }
   }
 
-  fn clear() {
+  action clear() {
+    skip if running
+
+    if @has_changes and not await may_discard() { return }
     (@typed, @was_refused) = (Draft.blank(), false)
     Window.focus("town-name")
   }
@@ -57,15 +70,8 @@ pub view Editor(town: Census, on.close) {
   action leave() {
     skip if running
 
-    is_untouched = @typed == Draft.of(town)
-    if is_untouched
-        or await dialog.confirm(
-          "Discard your changes?",
-          accept: "Discard",
-          decline: "Keep editing",
-        ) {
-      await on.close()
-    }
+    if @has_changes and not await may_discard() { return }
+    await on.close()
   }
 
   <dialog.AlertDialog class="editor" aria-label="Edit the town" on.close={leave()}>
@@ -95,6 +101,19 @@ pub view Editor(town: Census, on.close) {
       </footer>
     </form>
   </dialog.AlertDialog>
+}
+
+fn may_discard() -> Bool {
+  await dialog.confirm(discard_question, accept: "Discard", decline: "Keep editing")
+}
+
+fn may_forget(town: Census, has_changes: Bool) -> Bool {
+  await dialog.confirm(
+    "Forget {town.name}?",
+    detail: if has_changes { "Your changes will be discarded too." } else { "" },
+    accept: "Forget",
+    is_destructive: true,
+  )
 }
 
 // Asks before replacing any saved town but the one that's being edited.
