@@ -1,5 +1,5 @@
 import test_tabs { css, open_tab }
-import ../helpers { Label, Unpainted, plot_point, street_point, written_by }
+import ../helpers { Label, Unpainted, crimson, enter_town, plot_point, street_point, written_by }
 
 with test_tabs
 
@@ -71,4 +71,22 @@ test "the page's own lettering paints pale words on the mean's crimson plate" {
   y = street_point(tab, 82_625.0 / 5_718_988.0).1 - 16.0
   greens = List.filled_by(40, step => tab.color_at(css("canvas"), right - 20.0 - F64(step), y).g)
   expect greens.any(green => green < 40) and greens.any(green => green > 150)
+}
+
+test "the average walker is named at the very top of the curve" with Lettering = Unpainted {} {
+  tab = open_tab("/")
+  tab.set_reduced_motion(true)
+  enter_town(tab, "Class", [("29", "40,000", ""), ("1", "60,000", "")])
+  labels = written_by(() => tab.click("End to end"))
+  expect labels.any(label => label.text == "The average walker" and label.y > 12.0)
+}
+
+test "on a phone, the average walker's tag doesn't hide the curve's key" {
+  tab = open_tab("/")
+  tab.set_reduced_motion(true)
+  tab.resize(360, 740)
+  tab.click("End to end")
+  tab.type("Flat tax", "60")
+  (left, top) = plot_point(tab, 0.0, 1.0)
+  expect tab.color_at(css("canvas"), left + 120.0, top + 14.0) != crimson
 }
