@@ -40,10 +40,10 @@ pub fn plot_color(tab: BrowserTab, people: F64, income: F64) -> TestColor {
 pub data Unpainted {}
 
 pub Unpainted is Lettering {
-  fn write(self, _pen: Pen, _text: Str, _x: F64, _y: F64) {}
+  fn write(self, _pen: Pen, _text: Str, _x: F64, _y: F64, _width: F64) {}
 }
 
-pub data Label { text: Text, x: F64, y: F64 }
+pub data Label { text: Text, x: F64, y: F64, width: F64 }
 
 // What the page writes on the canvas during a step. The test needs `with Lettering = Unpainted {}`.
 pub fn written_by(step: fn()) -> List<Label> {
@@ -53,6 +53,7 @@ pub fn written_by(step: fn()) -> List<Label> {
     text: call.args.text,
     x: call.args.x,
     y: call.args.y,
+    width: call.args.width,
   })
 }
 

@@ -2,13 +2,16 @@
 import browser
 
 pub port Lettering {
-  write(pen: CanvasRenderingContext2D, text: Str, x: F64, y: F64)
+  // `x` and `y` are the middle of the words.
+  write(pen: CanvasRenderingContext2D, text: Str, x: F64, y: F64, width: F64)
 }
 
 pub data Painted {}
 
 pub Painted is Lettering {
-  fn write(self, pen: CanvasRenderingContext2D, text: Str, x: F64, y: F64) {
-    pen.fill_text(text, x, y)
+  fn write(self, pen: CanvasRenderingContext2D, text: Str, x: F64, y: F64, width: F64) {
+    pen.text_align = :center
+    pen.text_baseline = :middle
+    pen.fill_text(text, x, y, width)
   }
 }

@@ -1,4 +1,4 @@
-import test_tabs { css, open_tab }
+import test_tabs { BrowserTab, css, open_tab }
 import ../helpers { Label, Unpainted, crimson, enter_town, plot_point, street_point, written_by }
 
 with test_tabs
@@ -89,4 +89,53 @@ test "on a phone, the average walker's tag doesn't hide the curve's key" {
   tab.type("Flat tax", "60")
   (left, top) = plot_point(tab, 0.0, 1.0)
   expect tab.color_at(css("canvas"), left + 120.0, top + 14.0) != crimson
+}
+
+// The labels that cross the canvas's edge or touch another. Their letters are 13 pixels tall.
+fn illegible(tab: BrowserTab, labels: [Label]) -> List<Text> {
+  box = tab.bounding_box(css("canvas"))
+  texts(labels.filter(label => {
+    is_inside = label.width / 2.0 <= label.x <= box.width - label.width / 2.0
+      and 6.5 <= label.y <= box.height - 6.5
+    touching = labels.count(
+      other => (other.x - label.x).abs() < (other.width + label.width) / 2.0
+        and (other.y - label.y).abs() < 13.0
+    )
+    not is_inside or touching > 1
+  }))
+}
+
+// These put the average walker first, last and between, and have the longest sums and shares.
+const awkward_towns: List<List<(Str, Str, Str)>> = [
+  [("1", "0.01", "")],
+  [("29", "40,000", ""), ("1", "60,000", "")],
+  [("8", "900,000,000.01", ""), ("1", "1,000,000,000", "")],
+  [("99", "10", "20,000"), ("1", "1,000,000,000", "")],
+]
+
+fn check_legible(tab: BrowserTab) {
+  for (scene, stop) in [
+    ("Past the lamp", "Richest"), ("Past the lamp", "Average"), ("End to end", "Average"),
+  ] {
+    tab.click(scene)
+    tab.click(stop)
+    for tax in ["100", "90", "60", "30", "0"] {
+      labels = written_by(() => tab.type("Flat tax", tax))
+      expect not labels.is_empty()
+      expect illegible(tab, labels) == []
+    }
+  }
+}
+
+test "every word is on the canvas, and clear of the others" with Lettering = Unpainted {} {
+  set_time_limit(240s)
+  (width, height) = each((320, 600), (360, 740), (560, 900), (1280, 800))
+  tab = open_tab("/")
+  tab.set_reduced_motion(true)
+  tab.resize(width, height)
+  check_legible(tab)
+  for number, brackets in awkward_towns {
+    enter_town(tab, "Town {number}", brackets)
+    check_legible(tab)
+  }
 }

@@ -47,12 +47,18 @@ pub fn disc(pen: Pen, x: F64, y: F64, radius: F64, color: Str) {
   pen.fill()
 }
 
-pub fn label(pen: Pen, text: Str, x: F64, y: F64, color: Str, align: CanvasTextAlign = :left) {
+// Which part of a label is at its `x`, and how many of its widths from there its middle is.
+pub table Align | to_middle: F64 {
+  left | 0.5
+  center | 0.0
+  right | -0.5
+}
+
+pub fn label(pen: Pen, text: Str, x: F64, y: F64, color: Str, align: Align = :left) {
   pen.font = label_font
-  pen.text_align = align
-  pen.text_baseline = :middle
   pen.fill_style = color
-  Lettering.write(pen, text, x, y)
+  width = pen.measure_text(text).width
+  Lettering.write(pen, text, x + align.to_middle * width, y, width)
 }
 
 const label_font = "600 13px system-ui, sans-serif"
