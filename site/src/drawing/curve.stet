@@ -5,7 +5,7 @@ import ../rules/camera { ease }
 import ../rules/parade { Parade }
 import ../rules/shares
 import ./figure
-import ./pen { Pen, cream, crimson, disc, ink, label, line, polygon, tag, trace_points }
+import ./pen { Pen, average_name, cream, crimson, disc, ink, label, line, polygon, tag, trace_points }
 import ./plot { Plot }
 
 // A curve of more pieces than this would look no smoother.
@@ -13,6 +13,10 @@ const most_pieces = 1000
 
 // A shadow that rises fewer pixels than this is drawn as a plain stroke.
 const shortest_figure = 9.0
+
+// The key has this much of the plot's top left corner.
+const key_width = 180.0
+const key_height = 52.0
 
 const faint_ink = "rgb(23 16 41 / 0.7)"
 
@@ -121,9 +125,13 @@ fn draw_untaxed(pen: Pen, plot: Plot, before: Parade) {
 fn mark_average(pen: Pen, plot: Plot, parade: Parade, right_edge: F64) {
   along = (F64(parade.average_walker()) + 0.5) / F64(parade.people())
   (x, y) = plot.point(along, shares.below(parade, along))
-  line(pen, (x, y), (x - 30.0, y - 50.0), crimson)
+
+  // The tag goes up and to the left, unless its far corner would be off the plot or on the key.
+  (across, down) = (x - 150.0 - plot.left, y - 68.0 - plot.top)
+  has_room = down >= 0.0 and (across >= key_width or down >= key_height)
+  (tag_x, tag_y) = if has_room { (x - 70.0, y - 56.0) } else { (x, y + 64.0) }
+  tag(pen, average_name(right_edge), tag_x, tag_y, (plot.left, right_edge), points_at: (x, y))
   disc(pen, x, y, 4.0, crimson)
-  tag(pen, "The average walker", x - 70.0, y - 56.0, crimson, right_edge)
 }
 
 // Shows how much the poorest `count` walkers hold.

@@ -54,23 +54,35 @@ pub table Align | to_middle: F64 {
   right | -0.5
 }
 
-pub fn label(pen: Pen, text: Str, x: F64, y: F64, color: Str, align: Align = :left) {
+// Words that are wider than their `room` are squeezed into it.
+pub fn label(pen: Pen, text: Str, x: F64, y: F64, color: Str, align: Align = :left, room: F64? = none) {
   pen.font = label_font
   pen.fill_style = color
-  width = pen.measure_text(text).width
+  natural = pen.measure_text(text).width
+  width = min(natural, room else natural)
   Lettering.write(pen, text, x + align.to_middle * width, y, width)
 }
 
 const label_font = "600 13px system-ui, sans-serif"
 
-// A label on a colored plate. It's centered on `x`, unless that would take it past an edge.
-pub fn tag(pen: Pen, text: Str, x: F64, y: F64, color: Str, right_edge: F64) {
+const tag_padding = 9.0
+const tag_margin = 6.0
+
+// A label on a crimson plate. It's centered on `x`, unless that would take it past one of the
+// `edges`, which are on its left and right. It may have a line to what it names.
+pub fn tag(pen: Pen, text: Str, x: F64, y: F64, edges: (F64, F64), points_at: (F64, F64)? = none) {
   pen.font = label_font
-  width = pen.measure_text(text).width + 18.0
-  left = max(min(x - width / 2.0, right_edge - width - 6.0), 6.0)
-  pen.fill_style = color
+  half = pen.measure_text(text).width / 2.0 + tag_padding
+  middle = max(min(x, edges.1 - tag_margin - half), edges.0 + tag_margin + half)
+  if points_at is some(target) { line(pen, target, (middle, y), crimson) }
+
+  pen.fill_style = crimson
   pen.begin_path()
-  pen.round_rect(left, y - 12.0, width, 24, 12)
+  pen.round_rect(middle - half, y - 12.0, 2.0 * half, 24, 12)
   pen.fill()
-  label(pen, text, left + 9.0, y + 0.5, cream)
+  label(pen, text, middle, y + 0.5, cream, align: :center)
+}
+
+pub fn average_name(canvas_width: F64) -> Str {
+  if canvas_width < 500.0 { "Average" } else { "The average walker" }
 }

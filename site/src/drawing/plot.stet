@@ -44,7 +44,7 @@ pub fn Plot.draw_frame(self, pen: Pen, scale_opacity: F64) {
 pub fn Plot.label_fifths(self, pen: Pen, fifths: [Text]) {
   for fifth, held in fifths {
     (x, y) = @point((F64(fifth) + 0.5) / 5.0, 0.0)
-    label(pen, held, x, y + 16.0, gold, align: :center)
+    label(pen, held, x, y + 16.0, gold, align: :center, room: @width / 5.0 - 4.0)
   }
 
   (x, y) = @point(0.5, 0.0)

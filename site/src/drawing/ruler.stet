@@ -6,6 +6,9 @@ import ./shot { Shot }
 
 const most_lines = 6
 
+// A tag whose middle is this near the start of a sum, across and down, may touch it.
+const tag_reach = (132.0, 19.0)
+
 fn marks(shot: Shot) -> List<Int> {
   step = words.round_step(shot.camera.ceiling, most_lines)
   List.filled_by(shot.camera.ceiling / step, below => (below + 1) * step)
@@ -20,22 +23,18 @@ pub fn draw_lines(pen: Pen, shot: Shot, mean: F64) {
   line(pen, (0.0, shot.y_of(mean)), (shot.width, shot.y_of(mean)), crimson, dash: 5.0)
 }
 
-pub fn draw_labels(pen: Pen, shot: Shot, mean: F64) {
+// A sum gives way to the average walker's tag, which has to stay over its walker.
+pub fn draw_labels(pen: Pen, shot: Shot, mean: F64, tag_at: (F64, F64)?) {
   pen.save()
   pen.shadow_color = ink
   pen.shadow_blur = 5
   for cents in marks(shot) {
-    y = shot.y_of(F64(cents)) - 10.0
-    label(pen, words.short_money(cents), 14.0, y, cream)
+    (x, y) = (14.0, shot.y_of(F64(cents)) - 10.0)
+    if tag_at is some(at) and at.0 - x < tag_reach.0 and (at.1 - y).abs() < tag_reach.1 { continue }
+    label(pen, words.short_money(cents), x, y, cream)
   }
 
   pen.restore()
-  tag(
-    pen,
-    "Mean {words.nearest_money(mean)}",
-    shot.width,
-    shot.y_of(mean) - 16.0,
-    crimson,
-    shot.width,
-  )
+  text = "Mean {words.nearest_money(mean)}"
+  tag(pen, text, shot.width, shot.y_of(mean) - 16.0, (0.0, shot.width))
 }

@@ -5,7 +5,7 @@ import ../rules/march { March }
 import ../rules/parade { Parade }
 import ./buildings
 import ./lamp
-import ./pen { Pen, crimson, line, tag }
+import ./pen { Pen, average_name, tag }
 import ./ruler
 import ./shot { Shot }
 import ./sky
@@ -30,12 +30,7 @@ pub fn draw(pen: Pen, size: (F64, F64), before: Parade, after: Parade, march: Ma
   lamp.draw_street(pen, shot)
   for walker in in_view { walker.draw_body(pen, shot, walker.place <= lit) }
   lamp.draw(pen, shot)
-
-  ruler.draw_labels(pen, shot, before.mean())
-  average = after.average_walker()
-  if average <= lit {
-    mark_average(pen, shot, walkers.x_of(shot, before, average, progress), after.incomes[average])
-  }
+  draw_words(pen, shot, before, after, progress)
 }
 
 // The taller of the two goes behind, so that both can be seen.
@@ -45,11 +40,14 @@ fn draw_change(pen: Pen, shot: Shot, walker: Walker, before: Int, after: Int) {
   if before < after { walker.draw_ghost(pen, shot, before) }
 }
 
-fn mark_average(pen: Pen, shot: Shot, x: F64, income: Int) {
-  if x < 0.0 { return }
-  top = shot.y_of(F64(income))
-  tag_y = max(top - 46.0, 16.0)
-  line(pen, (x, top - 6.0), (x, tag_y), crimson)
-  name = if shot.width < 500.0 { "Average" } else { "The average walker" }
-  tag(pen, name, x, tag_y, crimson, shot.width)
+fn draw_words(pen: Pen, shot: Shot, before: Parade, after: Parade, progress: F64) {
+  average = after.average_walker()
+  (x, top) = (walkers.x_of(shot, before, average, progress), shot.y_of(F64(after.incomes[average])))
+  if average > place_at(progress, before) or x < 0.0 {
+    return ruler.draw_labels(pen, shot, before.mean(), none)
+  }
+
+  y = max(top - 46.0, 16.0)
+  ruler.draw_labels(pen, shot, before.mean(), (x, y))
+  tag(pen, average_name(shot.width), x, y, (0.0, shot.width), points_at: (x, top - 6.0))
 }
