@@ -77,3 +77,14 @@ test "on a crowd's curve, the dot and the tag go to whoever is average after the
   (x, y) = plot_point(tab, 0.705, 0.705)
   expect tab.color_at(css("canvas"), x - 70.0, y - 66.0) == crimson
 }
+
+test "end to end, the average walker's shadow is crimson even if it's only a stroke" {
+  tab = open_tab("/")
+  tab.set_reduced_motion(true)
+  enter_town(tab, "Fifty", [("25", "100", ""), ("25", "100.02", "")])
+  tab.click("End to end")
+
+  // Each is read at the neck, which is clear of the crimson dot.
+  necks = [23.85, 25.85, 26.85].map(place => place / 50.0)
+  expect necks.map(neck => plot_color(tab, neck, neck)) == [ink, crimson, ink]
+}
