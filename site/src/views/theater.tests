@@ -88,3 +88,24 @@ test "end to end, the average walker's shadow is crimson even if it's only a str
   necks = [23.85, 25.85, 26.85].map(place => place / 50.0)
   expect necks.map(neck => plot_color(tab, neck, neck)) == [ink, crimson, ink]
 }
+
+// The dot and the tag only come once the shadows have lain down, so here the color is the only
+// mark.
+test "while the shadows stand, the average walker's shows crimson in a crowd of any size" {
+  set_time_limit(120s)
+  tab = open_tab("/")
+  for (third, richest) in [
+    (2, 100), (20, 100), (100, 100), (50, 8000), (400, 200), (30_000, 8000),
+  ] {
+    enter_town(tab, "Town {third}", [
+      ("{2 * third}", "10", ""),
+      ("{third}", "100", ""),
+      ("1", "{richest}", ""),
+    ])
+    tab.click("End to end")
+    along = (2.0 * F64(third) + 0.5) / (3.0 * F64(third) + 1.0)
+    chest = 70.0 / F64(richest)
+    expect (third, plot_color(tab, along, chest)) == (third, crimson)
+    tab.click("Past the lamp")
+  }
+}
