@@ -36,7 +36,7 @@ pub fn draw(pen: Pen, size: (F64, F64), before: Parade, after: Parade, place: In
   if before.incomes != after.incomes { draw_untaxed(pen, plot, before) }
 
   pen.global_alpha = 1
-  draw_pieces(pen, pieces(plot, after, stacked, leaned), after.average_walker())
+  draw_shadows(pen, pieces(plot, after, stacked, leaned), after.average_walker())
 
   pen.global_alpha = leaned
   mark_average(pen, plot, after, size.0)
@@ -84,8 +84,15 @@ fn pieces(plot: Plot, parade: Parade, stacked: F64, leaned: F64) -> List<Piece> 
 
 fn Piece.is_figure(self) -> Bool { @is_single and @feet.1 - @head.1 >= shortest_figure }
 
+// The average walker's goes in front, where no neighbor can hide it.
+fn draw_shadows(pen: Pen, take all: List<Piece>, average: Int) {
+  marked = all.remove(all.partition_point(piece => piece.place < average))
+  draw_pieces(pen, all, ink)
+  draw_pieces(pen, [marked], crimson)
+}
+
 // The short ones share a path, so that there are no seams between them.
-fn draw_pieces(pen: Pen, all: [Piece], average: Int) {
+fn draw_pieces(pen: Pen, all: [Piece], color: Str) {
   pen.begin_path()
   for piece in all {
     if piece.is_figure() { continue }
@@ -93,14 +100,14 @@ fn draw_pieces(pen: Pen, all: [Piece], average: Int) {
     pen.line_to(piece.head.0, piece.head.1)
   }
 
-  pen.stroke_style = ink
+  pen.stroke_style = color
   pen.line_width = 3.5
   pen.line_cap = :round
   pen.stroke()
 
   for piece in all.filter(it => it.is_figure()) {
     shape = figure.leaning(figure.outline(piece.place, 0.0), piece.feet, piece.head)
-    figure.fill(pen, shape, if piece.place == average { crimson } else { ink })
+    figure.fill(pen, shape, color)
   }
 }
 
