@@ -136,3 +136,11 @@ test "a click on the curve reads it there, and a drag past its edge stops at the
   tab.point_at(css("canvas"), 2.0, 200.0)
   expect tab.value("Walker at the lamp") == "1"
 }
+
+test "the picture is sharpened when the window moves to a finer screen" {
+  tab = open_tab("/")
+  width = tab.bounding_box(css("canvas")).width.round()
+  tab.resize(1280, 800, pixel_ratio: 2.0)
+  wait(1s)
+  expect tab.attribute(css("canvas"), "width")?.to_float() == 2.0 * width
+}
