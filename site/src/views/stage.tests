@@ -144,3 +144,20 @@ test "the picture is sharpened when the window moves to a finer screen" {
   wait(1s)
   expect tab.attribute(css("canvas"), "width")?.to_float() == 2.0 * width
 }
+
+test "after each change of screen, the picture is painted with a pixel for each of the screen's" {
+  set_time_limit(120s)
+  tab = open_tab("/")
+  for (width, height) in [(1280, 800), (1280, 700), (390, 700)] {
+    for ratio in [1.0, 3.0, 1.1, 2.0, 1.0] {
+      tab.resize(width, height, pixel_ratio: ratio)
+      wait(1s)
+      box = tab.bounding_box(css("canvas"))
+      for (side, length) in [("width", box.width), ("height", box.height)] {
+        expect tab.attribute(css("canvas"), side)?.to_float() == (length.round() * ratio).round()
+      }
+
+      expect has_shadow(tab, 5.4 / 5.719, ink)
+    }
+  }
+}
