@@ -16,6 +16,7 @@ const pixels_per_walker = 50.0
 pub view Stage() {
   var canvas: HTMLCanvasElement? = none
   var size = (0.0, 0.0)
+  var density = 1.0
   var pointers = gestures.Pointers.new()
 
   live fifths = shares.fifths(lesson.payout.after).map(words.percent)
@@ -30,11 +31,25 @@ pub view Stage() {
     ResizeObserver(_ => @size = size_of(element)).observe(element)
   }
 
+  // Another screen may have finer pixels, though the canvas keeps its size.
+  task follow_density {
+    loop {
+      @density = window.device_pixel_ratio
+      _ = await window.match_media("(resolution: {@density}dppx)").next_change()
+    }
+  }
+
   task paint {
-    restart on @size, playback.now, lesson.town.census, lesson.policy, scene.shown, scene.laid
+    restart on @size,
+      @density,
+      playback.now,
+      lesson.town.census,
+      lesson.policy,
+      scene.shown,
+      scene.laid
 
     surface = @canvas else return
-    pen = fresh_pen(surface, @size) else return
+    pen = fresh_pen(surface, @size, @density) else return
     before = lesson.town.parade
     after = lesson.payout.after
     match scene.shown {
@@ -80,9 +95,8 @@ fn size_of(canvas: HTMLCanvasElement) -> (F64, F64) {
 }
 
 // Wipes the canvas, gives it a pixel for each of the screen's, and has the pen count in CSS pixels.
-fn fresh_pen(canvas: HTMLCanvasElement, size: (F64, F64)) -> Pen? {
+fn fresh_pen(canvas: HTMLCanvasElement, size: (F64, F64), density: F64) -> Pen? {
   if size.0 == 0.0 or size.1 == 0.0 { return none }
-  density = window.device_pixel_ratio
   width = try (size.0 * density).round().to_int()
   height = try (size.1 * density).round().to_int()
   if canvas.width != width { canvas.width = width }
