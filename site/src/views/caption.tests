@@ -38,3 +38,15 @@ test "the caption explains a missing shadow, and reads the curve for the last wa
   expect tab.texts(css(".caption p"))
     == ["The poorest 66.7% hold 25% of the income.", "The last walker holds 75%."]
 }
+
+test "a hundred people with small incomes aren't said to hold nothing" {
+  set_time_limit(120s)
+  tab = open_tab("/")
+  enter_town(tab, "City", [("100,000", "0", "90,000")])
+  tab.type("Walker at the lamp", "100")
+  tab.click("End to end")
+  expect tab.texts(css(".caption p")) == [
+    "The poorest 0.1% hold <0.001% of the income.",
+    "The other 99,900 of 100,000 hold >99.999%.",
+  ]
+}
