@@ -5,7 +5,9 @@ import ../rules/camera { ease }
 import ../rules/parade { Parade }
 import ../rules/shares
 import ./figure
-import ./pen { Pen, average_name, cream, crimson, disc, ink, label, line, polygon, tag, trace_points }
+import ./pen {
+  Pen, average_name, cream, crimson, disc, ink, label, line, polygon, tag, trace_points,
+}
 import ./plot { Plot }
 
 // A curve of more pieces than this would look no smoother.

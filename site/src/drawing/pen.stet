@@ -49,13 +49,21 @@ pub fn disc(pen: Pen, x: F64, y: F64, radius: F64, color: Str) {
 
 // Which part of a label is at its `x`, and how many of its widths from there its middle is.
 pub table Align | to_middle: F64 {
-  left | 0.5
-  center | 0.0
-  right | -0.5
+  left          | 0.5
+  center        | 0.0
+  right         | -0.5
 }
 
 // Words that are wider than their `room` are squeezed into it.
-pub fn label(pen: Pen, text: Str, x: F64, y: F64, color: Str, align: Align = :left, room: F64? = none) {
+pub fn label(
+  pen: Pen,
+  text: Str,
+  x: F64,
+  y: F64,
+  color: Str,
+  align: Align = :left,
+  room: F64? = none,
+) {
   pen.font = label_font
   pen.fill_style = color
   natural = pen.measure_text(text).width

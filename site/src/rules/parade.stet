@@ -48,6 +48,11 @@ pub fn Parade.total(self) -> Int {
 // The mean is seldom a whole number of cents, so this is only for showing and drawing.
 pub fn Parade.mean(self) -> F64 { F64(@total()) / F64(@people()) }
 
+// It doesn't divide by the rounded mean, so it's exactly 1 for someone who has the exact one.
+pub fn Parade.times_the_mean(self, income: Income) -> F64 {
+  F64(income * @people()) / F64(@total())
+}
+
 // The place of the walker who is at the lamp when half of the parade's time has gone.
 pub fn Parade.middle_walker(self) -> Int { @people() / 2 }
 

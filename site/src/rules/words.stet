@@ -31,7 +31,10 @@ pub fn short_money(cents: Int) -> Text {
 }
 
 // Has one decimal, or three where one would make "almost all" read as all, or "a few" as none.
+// Where even three would, it gives a bound.
 pub fn percent(share: F64) -> Text {
+  if 0.0 < share < 0.00001 { return "<0.001%" }
+  if 0.99999 < share < 1.0 { return ">99.999%" }
   places = if 0.001 <= share <= 0.999 { 1 } else { 3 }
   "{(share * 100.0).round_to(6).round_to(places)}%".replace(".0%", "%")
 }

@@ -28,7 +28,7 @@ view Walker(place: Int) {
     } else if income == 0 {
       "With no income, this walker casts no shadow."
     } else {
-      "This shadow is {words.multiple(F64(income) / lesson.town.parade.mean())} the height of the mean."
+      "This shadow is {words.multiple(lesson.town.parade.times_the_mean(income))} the height of the mean."
     }
   </p>
 }

@@ -50,3 +50,10 @@ test "a hundred people with small incomes aren't said to hold nothing" {
     "The other 99,900 of 100,000 hold >99.999%.",
   ]
 }
+
+test "someone on the mean isn't said to fall short of it, even where a float can't hold the total" {
+  set_time_limit(120s)
+  tab = open_tab("/")
+  enter_town(tab, "Vast", [("99,999", "999,999,999.37", "")])
+  expect tab.texts(css(".caption .muted")) == ["This shadow is 1.00 times the height of the mean."]
+}

@@ -14,7 +14,9 @@ pub view TownBar() {
 
   <div class="town-bar">
     <TownChoice/>
-    <button on.click={@editing = lesson.town.census}><Icon name={icons.pencil}/>"Edit the town"</button>
+    <button on.click={@editing = lesson.town.census}>
+      <Icon name={icons.pencil}/>"Edit the town"
+    </button>
     <button on.click={lesson.visit(towns.invent(Random.below(1_000_000_000)))}>
       <Icon name={icons.dices}/>"Invent a town"
     </button>
