@@ -55,3 +55,18 @@ test "the page keeps every cent of sums that are too large for a JavaScript numb
   expect tab.texts(css(".accounts dd"))[..4]
     == ["$99,999,999,937,000.63", "$99,999,999,937,000.63", "$92,999,999,942,000.58", "58"]
 }
+
+test "the tax can be raised to 100% from a dividend that takes nearly all" {
+  tab = open_tab("/")
+  tab.type("Equal dividend", "165")
+  tab.press_in("Flat tax", "end")
+  expect tab.texts(css(".setting")) == ["Flat tax 100%", "Equal dividend $82,625"]
+}
+
+test "the dividend can be raised to the mean from a tax that takes nearly all" {
+  tab = open_tab("/")
+  enter_town(tab, "Ten", [("10", "0", "90,000")])
+  tab.type("Flat tax", "99")
+  tab.press_in("Equal dividend", "end")
+  expect tab.texts(css(".setting")) == ["Flat tax 100%", "Equal dividend $45,000"]
+}
