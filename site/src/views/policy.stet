@@ -1,4 +1,5 @@
 // The two sliders, and the accounts that show where the money went.
+import ../rules/sliders
 import ../rules/tax { Percent }
 import ../rules/words { exact_money, money }
 import ../state/lesson
@@ -26,7 +27,7 @@ view TaxSlider() {
       aria-valuetext={@shown}
       min="0"
       max="100"
-      value={(lesson.rate.share() * 100.0).round().to_int_clamped(0, 100)}
+      value={sliders.tax_notch(lesson.rate)}
       on.input={lesson.enact(:tax(Percent.of(value) else return))}
     />
   </label>
@@ -35,7 +36,8 @@ view TaxSlider() {
 // The slider counts in round sums, and its last notch is the first that takes the town's all.
 view DividendSlider() {
   live most = lesson.town.parade.total().ceil_div(lesson.people)
-  live notch = words.round_step(@most, most_dividend_notches)
+  live step = words.round_step(@most, most_dividend_notches)
+  live last = @most.ceil_div(@step)
   live shown = money(lesson.payout.dividend)
   live asked = if lesson.policy is :dividend(cents) { Int(cents) } else { lesson.payout.dividend }
 
@@ -46,9 +48,9 @@ view DividendSlider() {
       aria-label="Equal dividend"
       aria-valuetext={@shown}
       min="0"
-      max={@most.ceil_div(@notch)}
-      value={@asked.ceil_div(@notch)}
-      on.input={lesson.enact(:dividend(value * @notch))}
+      max={@last}
+      value={sliders.dividend_notch(@asked, lesson.rate, @step, @last)}
+      on.input={lesson.enact(:dividend(value * @step))}
     />
   </label>
 }
