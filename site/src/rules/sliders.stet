@@ -11,7 +11,8 @@ pub fn tax_notch(rate: Rate) -> Int {
   claim has_true_ends(result, 100, rate)
   claim (result * rate.whole - 100 * rate.part).abs() < rate.whole
 
-  Int((200 * i128(rate.part) + rate.whole) / (2 * i128(rate.whole)))
+  nearest = Int((200 * i128(rate.part) + rate.whole) / (2 * i128(rate.whole)))
+  with_true_ends(nearest, 100, rate)
 }
 
 // The notches are `step` cents apart. A mean of a cent or less has none between the ends.
@@ -22,5 +23,11 @@ pub fn dividend_notch(dividend: Int, rate: Rate, step: Int, last: Int) -> Int {
     0 <= result * step - dividend < step
   }
 
-  dividend.ceil_div(step)
+  with_true_ends(dividend.ceil_div(step), last, rate)
+}
+
+fn with_true_ends(notch: Int, last: Int, rate: Rate) -> Int {
+  if rate.part == rate.whole { return last }
+  if rate.part == 0 or last < 2 { return 0 }
+  notch.clamp(1, last - 1)
 }

@@ -39,7 +39,6 @@ view DividendSlider() {
   live step = words.round_step(@most, most_dividend_notches)
   live last = @most.ceil_div(@step)
   live shown = money(lesson.payout.dividend)
-  live asked = if lesson.policy is :dividend(cents) { Int(cents) } else { lesson.payout.dividend }
 
   <label>
     <span class="setting">"Equal dividend "<b>{@shown}</b></span>
@@ -49,7 +48,7 @@ view DividendSlider() {
       aria-valuetext={@shown}
       min="0"
       max={@last}
-      value={sliders.dividend_notch(@asked, lesson.rate, @step, @last)}
+      value={sliders.dividend_notch(lesson.payout.dividend, lesson.rate, @step, @last)}
       on.input={lesson.enact(:dividend(value * @step))}
     />
   </label>
