@@ -27,3 +27,20 @@ test "a glide lands exactly on its walker" {
   march.advance(ladder(400), 1.1, 1.0)
   expect march == March { progress: 7.0 }
 }
+
+// The walker who is at the lamp after each frame. The frames take these times, over and over.
+fn walkers_shown(parade: Parade, milliseconds: [Int], speed: F64) -> List<Int> {
+  var march = March { progress: 0.0, motion: :marching }
+  var shown = List<Int>()
+  while march.motion == :marching {
+    march.advance(parade, F64(milliseconds[shown.size % milliseconds.size]) / 1000.0, speed)
+    shown.push(place_at(march.progress, parade))
+  }
+
+  shown
+}
+
+test "a hurried parade on a slow computer doesn't jump over the average walker" {
+  parade = ladder(10_000)
+  expect walkers_shown(parade, [250], 2.5).has(parade.average_walker())
+}
