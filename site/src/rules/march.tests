@@ -44,3 +44,20 @@ test "a hurried parade on a slow computer doesn't jump over the average walker" 
   parade = ladder(10_000)
   expect walkers_shown(parade, [250], 2.5).has(parade.average_walker())
 }
+
+type Hundreds = Int where 1 <= it <= 200
+
+// The page counts a longer frame as 250 ms.
+type FrameTime = Int where 8 <= it <= 250
+
+test "at any pace, however the frames fall, the average walker and the last three are seen" (
+  hundreds: Hundreds,
+  frame_times: List<FrameTime>,
+) {
+  parade = ladder(100 * hundreds)
+  last = parade.people() - 1
+  for speed in [0.4, 1.0, 2.5] {
+    shown = walkers_shown(parade, frame_times.map(time => Int(time)) + [250], speed)
+    for place in [parade.average_walker(), last - 2, last - 1, last] { expect shown.has(place) }
+  }
+}
