@@ -9,6 +9,9 @@ const crowd_seconds = 70.0
 const least_crowd_pace = 1.5
 const most_visible_pace = 7.0
 
+// The pace is worked out at least this often, so that a long frame can't overshoot a slow stretch.
+const stride_seconds = 0.1
+
 pub type Motion = still | marching | gliding(from: F64, to: F64, seconds: F64, elapsed: F64)
 
 // `progress` is the place that's at the lamp, with a fraction on the way to the next. A large crowd
@@ -24,7 +27,13 @@ pub fn March.glide_to(edit self, place: Int) {
 pub fn March.advance(edit self, parade: Parade, seconds: F64, speed: F64) {
   match @motion {
     :still => {}
-    :marching => @walk(parade, seconds * speed)
+    :marching => {
+      var left = seconds * speed
+      while left > 0.0 {
+        @walk(parade, min(left, stride_seconds))
+        left -= stride_seconds
+      }
+    }
     :gliding(from, to, duration, elapsed) => {
       done = (elapsed + seconds) / duration
       @progress = if done < 1.0 { from + (to - from) * ease(ease(done)) } else { to }
