@@ -45,3 +45,10 @@ test "a broken link says so, until a town is chosen" {
   tab.type("Town", "Fairhaven")
   expect tab.count(css(".alert")) == 0
 }
+
+test "Copy link doesn't pass on a broken link" {
+  tab = open_tab("/#%7B%22name")
+  tab.click("Copy link")
+  expect tab.has_text(css(".toast"), "Copied a link to Millbrook.")
+  expect tab.copied() is some(link) and not link.ends_with("%7B%22name")
+}
