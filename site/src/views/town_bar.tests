@@ -1,4 +1,5 @@
 import test_tabs { css, open_tab, wait }
+import ../helpers { enter_town }
 
 with test_tabs
 
@@ -51,4 +52,31 @@ test "Copy link doesn't pass on a broken link" {
   tab.click("Copy link")
   expect tab.has_text(css(".toast"), "Copied a link to Millbrook.")
   expect tab.copied() is some(link) and not link.ends_with("%7B%22name")
+}
+
+type Arrival = stay | choose | invent | enter | come_back
+
+test "however a town came to be on show, its copied link opens it without a warning" {
+  set_time_limit(120s)
+  start = each("/", "/#%7B%22name")
+  (tab, student) = (open_tab(start), open_tab("/", browser: "student"))
+  for arrival in Arrival.all {
+    tab.visit(start)
+    match arrival {
+      :stay => {}
+      :choose => tab.type("Town", "Fairhaven")
+      :invent => tab.click("Invent a town")
+      :enter => enter_town(tab, `"1%20" #é & \+?`, [("3", "50", "70")])
+      :come_back => {
+        tab.click("Invent a town")
+        tab.back()
+      }
+    }
+
+    tab.click("Copy link")
+    link = tab.copied() else panic("a link was copied")
+    student.visit("/" + link.split('/').list()[3..].join("/"))
+    expect student.texts(css(".figures")) == tab.texts(css(".figures"))
+    expect student.count(css(".alert")) == 0
+  }
 }
