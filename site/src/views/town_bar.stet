@@ -47,6 +47,9 @@ view TownChoice() {
 action copy_link() {
   skip if running
 
+  // The address is what's copied, so it has to name the town that's on show.
+  if lesson.has_broken_link { lesson.visit(lesson.town.census) }
+
   if await Clipboard.write(window.location.href) {
     toasts.show("Copied a link to {lesson.town.census.name}.", kind: :success)
   } else {
