@@ -21,7 +21,16 @@ pub fn Shot.new(size: (F64, F64), before: Parade, after: Parade, progress: F64) 
   Shot { width, height, ground, lamp_x: width * 0.7, camera: following, unit }
 }
 
-pub fn Shot.height_of(self, cents: F64) -> F64 { @camera.height_of(cents, @ground - headroom) }
+pub fn Shot.height_of(self, cents: F64) -> F64 {
+  // The street is painted by this, so it mustn't cut down a giant whom the camera has room for.
+  spec room = @ground - headroom
+  spec ceiling = F64(@camera.ceiling)
+  claim if 0.0 <= cents <= ceiling and 0.0 <= room <= 1e6 {
+    (result * ceiling - cents * room).abs() <= 1e-6 * ceiling
+  }
+
+  @camera.height_of(cents, @ground - headroom)
+}
 
 pub fn Shot.y_of(self, cents: F64) -> F64 { @ground - @height_of(cents) }
 

@@ -12,7 +12,8 @@ pub fn lines(town: Town, taxed: Parade) -> List<Line> {
   require taxed.incomes.size == town.parade.incomes.size
   claim result.size == town.census.brackets.size
   claim every id, line in result {
-    line.people == town.census.brackets[id].people
+    line.name == town.census.brackets[id].name
+      and line.people == town.census.brackets[id].people
       and is_nearest_mean(line.before, held_by(town, town.parade, id), line.people)
       and is_nearest_mean(line.after, held_by(town, taxed, id), line.people)
       and line.before + line.change == line.after
