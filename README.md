@@ -12,6 +12,23 @@ has only been tried in Chromium.
     stet prove
     stet release        # writes the site to site/dist
 
+## Open questions for the owner
+
+1. **May rounding cost someone who is below the mean a cent?** It can, if they're very near it. With
+   incomes of $0, $100.11, $150.17 and $150.17, a 10% tax leaves the second with $100.10, while the
+   page says that shadows move toward the mean. The alternative is to round each person's net change
+   once. Their caption's tax and dividend would then no longer add up exactly.
+2. **Should a leftover cent decide the average walker at a 100% tax?** It does, since the mean is
+   exact. So in about one invented town in ten, sharing everything makes them arrive later than
+   before. The alternative is to round the mean down to a cent, which makes it the first walker.
+3. **Should a town with no income have a curve?** It counts as an equal one, so end to end it shows
+   shadows that the street doesn't. The alternative is an empty plot, with no shares.
+4. **Should an invented town be saved?** It's only in the address and the history, until it's
+   submitted in the editor. Saving each one would fill the list of towns.
+5. **Should the page say more when storage fails it?** If the saved list is damaged, all its towns
+   vanish without a word, though the text is kept in the browser. If storage is full, a notice says
+   so, but the town is still listed as "(saved)".
+
 ## Using it
 
 - **Start the parade,** or move through it by the slider, by the four stops, or by dragging the street.
@@ -19,7 +36,10 @@ has only been tried in Chromium.
   pale outline shows a shadow as it was before.
 - **End to end** lays the shadows along the Lorenz curve. Click or drag on it to read who holds what.
 - **Edit the town** takes brackets and head counts, typed or pasted from a spreadsheet, and keeps
-  them in this browser. **Invent a town** makes one up. The samples are made up too.
+  them in this browser. It asks before it's closed, cleared or reloaded with changes, and before a
+  town replaces a different saved one of the same name. Removing a row, or pasting over one, doesn't
+  ask.
+- **Invent a town** makes one up. The samples are made up too.
 - **Copy link** shares the town, though not the tax. Back returns to the town before.
 
 A bracket's people are spread evenly over its range. A town has up to 40 brackets and 100,000 people,
@@ -43,6 +63,8 @@ is shared equally. The leftover cents go one each to the last walkers, who paid 
 - Proved: the tax is the chosen percent. A dividend that the town can afford is paid exactly, and
   otherwise it pays the most that it can. Zero on either slider changes nothing, and sharing
   everything leaves everyone within a cent of the mean.
+- Proved: a slider's thumb is at an end only if nothing, or everything, is taxed. For the dividend,
+  that needs a notch between the ends, which a mean of a cent or less doesn't give.
 - Only tested: which percent or sum a slider's notch stands for, and that the other slider follows.
 
 **The marked average walker is the first whose income reaches the mean.** That's the exact mean, and
@@ -50,7 +72,8 @@ not a rounded one.
 - Proved: there always is such a walker, and the one that's found is the first. They lead the parade
   only if everyone has exactly the mean.
 - Only tested: that the street, the curve, the slider's mark, the Average stop and the verdict all
-  point to that walker, by incomes after the tax, and the time that's given for them.
+  point to that walker, by incomes after the tax. So are the time and the mean that are shown, and
+  that a march never skips that walker.
 
 **Everyone marches, from poorest to richest.**
 - Proved: a parade is always in order, before the tax and after it. In every town, each bracket has
@@ -71,9 +94,9 @@ not a rounded one.
   after are those of its own people, to the nearest cent.
 - Only tested: the curve, the shares and the Gini coefficient.
 
-The controls, and how sums are written, are only tested. So are the figures and tags on the canvas,
-for what they say and where they stand. That they're legible and don't overlap, and the look of the
-scenery, have only been checked by eye.
+The controls, saving, the editor's questions, and how sums are written, are only tested. So are the
+figures and tags on the canvas: what they say, where they stand, and that they don't overlap. The
+look of the scenery has only been checked by eye.
 
 ## Choices that the brief left open
 
@@ -85,6 +108,8 @@ scenery, have only been checked by eye.
 - A walker's time is the share of the town that's ahead of them, so the first arrives at 0:00. In an
   even crowd, the middle walker is the later of the two.
 - A town with no income at all counts as an equal one.
+- A share that's nearly nothing or nearly all is written as <0.001% or >99.999%.
+- A sum on the street's ruler is left out while the average walker's tag is in its way.
 
 ## The code
 
