@@ -12,23 +12,6 @@ has only been tried in Chromium.
     stet prove
     stet release        # writes the site to site/dist
 
-## Open questions for the owner
-
-1. **May rounding cost someone who is below the mean a cent?** It can, if they're very near it. With
-   incomes of $0, $100.11, $150.17 and $150.17, a 10% tax leaves the second with $100.10, while the
-   page says that shadows move toward the mean. The alternative is to round each person's net change
-   once. Their caption's tax and dividend would then no longer add up exactly.
-2. **Should a leftover cent decide the average walker at a 100% tax?** It does, since the mean is
-   exact. So in about one invented town in ten, sharing everything makes them arrive later than
-   before. The alternative is to round the mean down to a cent, which makes it the first walker.
-3. **Should a town with no income have a curve?** It counts as an equal one, so end to end it shows
-   shadows that the street doesn't. The alternative is an empty plot, with no shares.
-4. **Should an invented town be saved?** It's only in the address and the history, until it's
-   submitted in the editor. Saving each one would fill the list of towns.
-5. **Should the page say more when storage fails it?** If the saved list is damaged, all its towns
-   vanish without a word, though the text is kept in the browser. If storage is full, a notice says
-   so, but the town is still listed as "(saved)".
-
 ## Using it
 
 - **Start the parade,** or move through it by the slider, by the four stops, or by dragging the street.
@@ -38,8 +21,8 @@ has only been tried in Chromium.
 - **Edit the town** takes brackets and head counts, typed or pasted from a spreadsheet, and keeps
   them in this browser. It asks before it's closed, cleared or reloaded with changes, and before a
   town replaces a different saved one of the same name. Removing a row, or pasting over one, doesn't
-  ask.
-- **Invent a town** makes one up. The samples are made up too.
+  ask, and has no undo.
+- **Invent a town** makes one up, and doesn't save it. The samples are made up too.
 - **Copy link** shares the town, though not the tax. Back returns to the town before.
 
 A bracket's people are spread evenly over its range. A town has up to 40 brackets and 100,000 people,
@@ -56,7 +39,9 @@ Lining up a town, finding the rate, redistributing, finding the average walker a
 are also proved to end without a panic. The other proofs are about calls that return.
 
 **Redistribution keeps the town's total to the cent.** Each tax is rounded up to a cent, and the pot
-is shared equally. The leftover cents go one each to the last walkers, who paid the most.
+is shared equally. The leftover cents go one each to the last walkers, who paid the most. That
+can cost someone just under the mean a cent. Whenever anyone ends further from the mean than they
+began, the note under the sliders owns up to the rounding.
 - Proved: the total doesn't change, and each person gets exactly what that rule says. Nobody changes
   place, the poorest walker never loses, and the richest never gains. Everyone ends less than two
   cents from what they'd have if cents could be split.
@@ -68,7 +53,8 @@ is shared equally. The leftover cents go one each to the last walkers, who paid 
 - Only tested: which percent or sum a slider's notch stands for, and that the other slider follows.
 
 **The marked average walker is the first whose income reaches the mean.** That's the exact mean, and
-not a rounded one.
+not a rounded one, so a leftover cent decides it when everything is shared. The sentence under the
+time then says that everyone is within a cent of the mean, and that only leftover cents set the time.
 - Proved: there always is such a walker, and the one that's found is the first. They lead the parade
   only if everyone has exactly the mean.
 - Only tested: that the street, the curve, the slider's mark, the Average stop and the verdict all
