@@ -131,3 +131,50 @@ test "without a question, a saved town is only ever replaced by an edit of itsel
     check_saving(tab, Detour.all.filter(detour => (subset >> Int(detour)) % 2 == 1), name)
   }
 }
+
+// The towns that are listed after the samples.
+fn listed(tab: BrowserTab) -> List<Text> {
+  tab.texts(css("[aria-label=Town] option"))[sample_count..]
+}
+
+fn open_with(written: Str) -> BrowserTab {
+  tab = open_blank_tab()
+  tab.store(:local, "towns", written)
+  tab.visit("/")
+  tab
+}
+
+fn forget_by_hand(tab: BrowserTab, name: Str) {
+  tab.type("Town", "{name} (saved)")
+  for button in ["Edit the town", "Forget this town", "Forget"] { tab.click(button) }
+}
+
+fn is_in_browser(tab: BrowserTab, text: Str) -> Bool {
+  tab.stored_keys(:local).any(key => tab.stored(:local, key) == text)
+}
+
+const bad_town = `{"name":"Bad","brackets":[{"name":"All","people":-1,"from":0,"to":0}]}`
+const partly_read = "Something that was saved in this browser couldn't be read, so it isn't listed."
+
+test "one damaged town doesn't take the others with it" {
+  written = "[{json.encode(town_of("A", 1))},{bad_town},{json.encode(town_of("B", 2))}]"
+  tab = open_with(written)
+  expect listed(tab) == ["A (saved)", "B (saved)"]
+  expect tab.texts(css(".alert")) == [partly_read]
+
+  enter_town(tab, "New", [("3", "50", "")])
+  forget_by_hand(tab, "A")
+  expect listed(open_tab("/")) == ["B (saved)", "New (saved)"]
+  expect is_in_browser(tab, written)
+}
+
+test "saved text that isn't a list is owned up to, and doesn't stop a new save" {
+  expect open_tab("/").count(css(".alert")) == 0
+  tab = open_with("not a list")
+  expect tab.is_visible("Millbrook in numbers") and listed(tab) == []
+  expect tab.texts(css(".alert")) == ["The saved towns in this browser couldn't be read."]
+
+  enter_town(tab, "New", [("3", "50", "")])
+  expect listed(open_tab("/")) == ["New (saved)"]
+  expect is_in_browser(tab, "not a list")
+}
