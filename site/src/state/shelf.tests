@@ -178,3 +178,42 @@ test "saved text that isn't a list is owned up to, and doesn't stop a new save" 
   expect listed(open_tab("/")) == ["New (saved)"]
   expect is_in_browser(tab, "not a list")
 }
+
+// The last three would make a strict parser refuse the whole list.
+const damaged_towns: List<Text> = [
+  bad_town,
+  "null",
+  `"A"`,
+  `{"name":"A"}`,
+  `{"name":"A","brackets":[]}`,
+  bad_town.replace("-1", "1e999"),
+  `{"name":"A","name":"B"}`,
+  `{"name":"\ud800"}`,
+  "[".repeat(500) + "]".repeat(500),
+]
+
+test "whichever towns are damaged, and however, the rest are listed and outlast a change" {
+  set_time_limit(120s)
+  pattern = each(0..8)
+  tab = open_tab("/")
+  var all_written = List<Text>()
+  for damaged in damaged_towns {
+    var entries = List<Text>(), expected = List<Text>()
+    for place, name in ["A", "B", "C"] {
+      is_damaged = (pattern >> place) % 2 == 1
+      entries.push(if is_damaged { damaged } else { json.encode(town_of(name, 1)) })
+      if not is_damaged { expected.push("{name} (saved)") }
+    }
+
+    written = "[{entries.join(",")},{json.encode(town_of("Last", 1))}]"
+    tab.store(:local, "towns", written)
+    expect listed(tab) == expected + ["Last (saved)"]
+    expect tab.is_visible(partly_read) == (pattern > 0)
+
+    forget_by_hand(tab, "Last")
+    expect stored(tab).keys().map(name => "{name} (saved)") == expected
+    all_written.push(written)
+  }
+
+  for written in all_written { expect is_in_browser(tab, written) == (pattern > 0) }
+}
