@@ -217,3 +217,37 @@ test "whichever towns are damaged, and however, the rest are listed and outlast 
 
   for written in all_written { expect is_in_browser(tab, written) == (pattern > 0) }
 }
+
+fn chosen(tab: BrowserTab) -> Text { tab.texts(css("[aria-label=Town] option:checked"))[0] }
+
+test "a town that storage had no room for goes on show, but isn't listed as saved" {
+  tab = open_tab("/")
+  enter_town(tab, "Room 12", [("3", "50", "")])
+  tab.set_storage_full(true)
+  tab.click("Edit the town")
+  tab.type("People, row 1", "4")
+  tab.click("Line them up")
+  expect (chosen(tab), tab.value("Walker at the lamp")) == ("Room 12", "4")
+  expect tab.texts(css(".alert")) == [
+    "Room 12 couldn't be saved in this browser. To keep it, use Copy link, and paste it somewhere safe.",
+  ]
+
+  tab.type("Town", "Room 12 (saved)")
+  expect tab.value("Walker at the lamp") == "3" and tab.count(css(".alert")) == 0
+
+  tab.back()
+  tab.set_storage_full(false)
+  for button in ["Edit the town", "Line them up", "Replace"] { tab.click(button) }
+  expect listed(tab) == ["Room 12 (saved)"] and stored(tab).values() == [4]
+  expect tab.count(css(".alert")) == 0
+}
+
+test "a town that couldn't be forgotten stays listed, and the page says so" {
+  tab = open_tab("/")
+  enter_town(tab, "Room 12", [("3", "50", "")])
+  tab.set_storage_full(true)
+  forget_by_hand(tab, "Room 12")
+  expect tab.has_text(css(".toast"), "This browser wouldn't forget Room 12, so it's still saved.")
+  tab.click("Cancel")
+  expect listed(tab) == ["Room 12 (saved)"]
+}
