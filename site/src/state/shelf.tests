@@ -251,3 +251,45 @@ test "a town that couldn't be forgotten stays listed, and the page says so" {
   tab.click("Cancel")
   expect listed(tab) == ["Room 12 (saved)"]
 }
+
+type Event = enter | replace | forget | save_elsewhere | damage_elsewhere | clear_elsewhere
+
+fn cause(tab: BrowserTab, event: Event) {
+  match event {
+    :enter => enter_town(tab, "New", [("9", "5", "")])
+    :replace => {
+      enter_town(tab, "A", [("9", "5", "")])
+      tab.click("Replace")
+    }
+    :forget => forget_by_hand(tab, "A")
+    :save_elsewhere => tab.store(:local, "towns", json.encode([town_of("C", 3)]))
+    :damage_elsewhere => tab.store(:local, "towns", "not a list")
+    :clear_elsewhere => tab.store(:local, "towns", none)
+  }
+
+  if tab.is_visible("Cancel") { tab.click("Cancel") }
+}
+
+// Each town that's listed as saved, with the head count that it opens with.
+fn said_to_be_saved(tab: BrowserTab) -> List<(Text, Text)> {
+  listed(tab).filter(name => name.ends_with("(saved)")).map(name => {
+    tab.type("Town", name)
+    (name, tab.value("Walker at the lamp"))
+  })
+}
+
+test "whatever happens, a town is listed as saved exactly when a new visit finds it" {
+  set_time_limit(120s)
+  (event, is_full) = (each(Event.all), each(false, true))
+  tab = open_with(json.encode([town_of("A", 1), town_of("B", 2)]))
+  tab.set_storage_full(is_full)
+  cause(tab, event)
+  found = said_to_be_saved(open_tab("/"))
+  expect said_to_be_saved(tab) == found
+
+  // A change that failed doesn't slip in with a later one.
+  tab.set_storage_full(false)
+  enter_town(tab, "Later", [("7", "5", "")])
+  expect stored(tab).map((name, people) => ("{name} (saved)", "{people}"))
+    == found + [("Later (saved)", "7")]
+}
