@@ -80,7 +80,11 @@ time then says that everyone is within a cent of the mean, and that only leftove
   after are those of its own people, to the nearest cent.
 - Only tested: the curve, the shares and the Gini coefficient.
 
-The controls, saving, the editor's questions, and how sums are written, are only tested. So are the
+**A town is listed as saved exactly when a new visit would find it.** One that storage won't take
+goes on show without that label, under a notice that points to Copy link, and any earlier version
+stays saved. If Forget fails, the town stays listed, and the page says so. This is only tested.
+
+The controls, the editor's questions, and how sums are written, are only tested. So are the
 figures and tags on the canvas: what they say, where they stand, and that they don't overlap. The
 look of the scenery has only been checked by eye.
 

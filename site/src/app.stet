@@ -2,6 +2,7 @@ import widgets/dialog
 import widgets/toasts
 import ./drawing/lettering { Lettering, Painted }
 import ./state/lesson
+import ./state/shelf
 import ./views/about { About }
 import ./views/figures { Figures }
 import ./views/policy { PolicyPanel }
@@ -20,11 +21,7 @@ view Page() {
       </hgroup>
       <TownBar/>
     </header>
-    if lesson.has_broken_link {
-      <p class="alert warning" role="alert">
-        "The town in this link couldn't be read, so here is {lesson.town.census.name}."
-      </p>
-    }
+    <Warnings/>
     <div class="hall">
       <Theater/>
       <aside>
@@ -37,4 +34,22 @@ view Page() {
     <dialog.ConfirmDialog/>
     <toasts.ToastList/>
   </main>
+}
+
+view Warnings() {
+  town = lesson.town.census
+
+  if lesson.has_broken_link {
+    <Warning>"The town in this link couldn't be read, so here is {town.name}."</Warning>
+  }
+  if shelf.has_refused(town) {
+    <Warning>
+      "{town.name} couldn't be saved in this browser. To keep it, use Copy link, and paste it "
+      "somewhere safe."
+    </Warning>
+  }
+}
+
+view Warning(children: view()) {
+  <p class="alert warning" role="alert">children()</p>
 }

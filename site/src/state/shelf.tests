@@ -293,3 +293,10 @@ test "whatever happens, a town is listed as saved exactly when a new visit finds
   expect stored(tab).map((name, people) => ("{name} (saved)", "{people}"))
     == found + [("Later (saved)", "7")]
 }
+
+test "a save keeps a town that another tab has saved, even if this one didn't hear of it" {
+  tab = open_tab("/")
+  tab.store(:local, "towns", json.encode([town_of("A", 1)]), is_heard: false)
+  enter_town(tab, "New", [("3", "50", "")])
+  expect listed(tab) == ["A (saved)", "New (saved)"]
+}

@@ -2,6 +2,7 @@
 import icons { Icon }
 import router
 import widgets/dialog
+import widgets/toasts
 import ../rules/census { Census, max_brackets }
 import ../rules/draft { Draft, Problem }
 import ../rules/towns
@@ -46,10 +47,12 @@ pub view Editor(town: Census, on.close) {
   action forget() {
     skip if running
 
-    if await may_forget(town, @has_changes) {
-      shelf.forget(town)
+    if not await may_forget(town, @has_changes) { return }
+    if shelf.forget(town) {
       lesson.visit(towns.millbrook)
       await on.close()
+    } else {
+      toasts.show("This browser wouldn't forget {town.name}, so it's still saved.", kind: :warning)
     }
   }
 
