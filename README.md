@@ -84,6 +84,12 @@ time then says that everyone is within a cent of the mean, and that only leftove
 goes on show without that label, under a notice that points to Copy link, and any earlier version
 stays saved. If Forget fails, the town stays listed, and the page says so. This is only tested.
 
+**A saved town that can be read is never lost because another can't.** The page lists those that it
+can read, and says that something else couldn't be. Text that isn't a JSON list, such as one that's
+cut short, has no towns that can be read. The next save or Forget keeps the readable towns, and copies
+the damaged text to the key `towns.unread` (then `towns.unread.2`, and so on), which ends the notice.
+If there's no room for that copy, the save or Forget fails. This is only tested.
+
 The controls, the editor's questions, and how sums are written, are only tested. So are the
 figures and tags on the canvas: what they say, where they stand, and that they don't overlap. The
 look of the scenery has only been checked by eye.

@@ -38,6 +38,8 @@ h2 { font-size: 1.25rem; font-weight: 500; color: #ffe9c2 }
 
 .masthead { display: flex; flex-wrap: wrap; align-items: center; justify-content: space-between; gap: 0.75rem 1.5rem }
 
+main > .alert { margin: 0; overflow-wrap: anywhere }
+
 .hall { display: grid; gap: 1rem; grid-template-columns: minmax(0, 1fr) 21rem }
 .hall aside { display: grid; gap: 1rem; grid-template: auto 1fr / minmax(0, 1fr) }
 

@@ -42,6 +42,14 @@ view Warnings() {
   if lesson.has_broken_link {
     <Warning>"The town in this link couldn't be read, so here is {town.name}."</Warning>
   }
+  if shelf.is_unreadable {
+    <Warning>"The saved towns in this browser couldn't be read."</Warning>
+  }
+  if shelf.has_damaged_entry {
+    <Warning>
+      "Something that was saved in this browser couldn't be read, so it isn't listed."
+    </Warning>
+  }
   if shelf.has_refused(town) {
     <Warning>
       "{town.name} couldn't be saved in this browser. To keep it, use Copy link, and paste it "

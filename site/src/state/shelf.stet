@@ -1,17 +1,21 @@
 // The towns that have been saved in this browser. No two of them share a name.
+//
+// They're always read back from storage, so they're just what a new visit would find. A
+// storage.slot won't do, since it holds on to a value that storage refused, or no longer has.
 import json
 import storage
 import ../rules/census { Census }
 
 const towns_key = "towns"
 
-// The slot does the saving, and sets aside any text that it can't read. But it goes on showing a
-// value that storage doesn't have, so the towns are read from the text that a new visit would find.
-live slot = storage.slot(towns_key, List<Census>(), shows_notice: false)
 var saved = stored_text()
 live other_tabs = storage.watch(towns_key, on.outside_change: @saved = stored_text())
 
-pub live towns = json.try_decode<List<Census>>(@saved) else []
+// Each entry is read by itself, so that a damaged one can't take the others with it.
+live entries = json.try_decode<List<json.RawJson>>(@saved)
+pub live towns = (@entries else []).filter_map(entry => json.try_decode<Census>(entry.text()))
+pub live is_unreadable = @entries is none
+pub live has_damaged_entry = @entries is some(all) and all.size > @towns.size
 
 // The last town to be entered, if storage wouldn't take it.
 var refused: Census? = none
@@ -31,11 +35,27 @@ pub fn forget(town: Census) -> Bool {
   not @towns.has(town)
 }
 
-// It reads first, in case this tab has missed another's save.
+// It reads first, in case this tab has missed another's save, and last, to see what storage took.
 fn change(changed: fn([Census]) -> List<Census>) {
   @saved = stored_text()
-  @slot.set(changed(@towns))
+  _ = json.decode_saved<List<Census>>(@saved) catch _ {
+    if not set_aside(@saved) { return }
+  }
+
+  _ = Storage.set(:local, towns_key, json.encode(changed(@towns)))
   @saved = stored_text()
+}
+
+// Text that can't all be read gets a key of its own, before it's written over. Returns false if
+// there's no room.
+fn set_aside(text: Str) -> Bool {
+  var key = "{towns_key}.unread", number = 1
+  while Storage.get(:local, key) is some(earlier) and earlier != text {
+    number += 1
+    key = "{towns_key}.unread.{number}"
+  }
+
+  Storage.set(:local, key, text)
 }
 
 fn stored_text() -> Text { Storage.get(:local, towns_key) else "[]" }

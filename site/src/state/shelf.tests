@@ -165,7 +165,7 @@ test "one damaged town doesn't take the others with it" {
   enter_town(tab, "New", [("3", "50", "")])
   forget_by_hand(tab, "A")
   expect listed(open_tab("/")) == ["B (saved)", "New (saved)"]
-  expect is_in_browser(tab, written)
+  expect is_in_browser(tab, written) and tab.count(css(".alert")) == 0
 }
 
 test "saved text that isn't a list is owned up to, and doesn't stop a new save" {
@@ -198,14 +198,14 @@ test "whichever towns are damaged, and however, the rest are listed and outlast 
   tab = open_tab("/")
   var all_written = List<Text>()
   for damaged in damaged_towns {
-    var entries = List<Text>(), expected = List<Text>()
+    var parts = List<Text>(), expected = List<Text>()
     for place, name in ["A", "B", "C"] {
       is_damaged = (pattern >> place) % 2 == 1
-      entries.push(if is_damaged { damaged } else { json.encode(town_of(name, 1)) })
+      parts.push(if is_damaged { damaged } else { json.encode(town_of(name, 1)) })
       if not is_damaged { expected.push("{name} (saved)") }
     }
 
-    written = "[{entries.join(",")},{json.encode(town_of("Last", 1))}]"
+    written = "[{parts.join(",")},{json.encode(town_of("Last", 1))}]"
     tab.store(:local, "towns", written)
     expect listed(tab) == expected + ["Last (saved)"]
     expect tab.is_visible(partly_read) == (pattern > 0)
@@ -299,4 +299,12 @@ test "a save keeps a town that another tab has saved, even if this one didn't he
   tab.store(:local, "towns", json.encode([town_of("A", 1)]), is_heard: false)
   enter_town(tab, "New", [("3", "50", "")])
   expect listed(tab) == ["A (saved)", "New (saved)"]
+}
+
+test "damaged text that there's no room to set aside isn't written over" {
+  written = "[{bad_town},{json.encode(town_of("A", 1))}]"
+  tab = open_with(written)
+  tab.set_storage_full(true)
+  forget_by_hand(tab, "A")
+  expect tab.stored(:local, "towns") == written
 }
