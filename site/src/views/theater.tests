@@ -1,4 +1,4 @@
-import test_tabs { TestColor, css, open_tab, wait }
+import test_tabs { BrowserTab, TestColor, css, open_tab, wait }
 import ../helpers { crimson, enter_eight, enter_town, has_shadow, ink, plot_color, plot_point }
 
 with test_tabs
@@ -108,4 +108,29 @@ test "while the shadows stand, the average walker's shows crimson in a crowd of 
     expect (third, plot_color(tab, along, chest)) == (third, crimson)
     tab.click("Past the lamp")
   }
+}
+
+// The poorer half's share, the richest 1%'s, the Gini coefficient, and each bracket's share.
+fn share_figures(tab: BrowserTab) -> List<Text> {
+  tab.texts(css(".now"))[3..]
+    + tab.texts(css(".figures td:last-child")).filter(cell => not cell.is_empty())
+}
+
+test "a town with no income has no curve or shares, and one cent brings them back" {
+  tab = open_tab("/")
+  tab.set_reduced_motion(true)
+  enter_town(tab, "Nothing", [("10", "0", "")])
+  tab.click("End to end")
+  tab.type("Walker at the lamp", "5")
+  expect tab.texts(css(".caption strong")) == ["There's no income to share out."]
+  expect tab.name_of(css("canvas")) == "An empty plot, since there's no income to share out"
+  expect plot_color(tab, 0.37, 0.37) != ink
+  expect share_figures(tab) == ["—", "—", "—", "—"]
+  expect tab.texts(css(".verdict strong")) == ["0:00"]
+
+  enter_town(tab, "A cent", [("9", "0", ""), ("1", "0.01", "")])
+  expect tab.name_of(css("canvas")).ends_with("hold 0%, 0%, 0%, 0%, 100%")
+  expect plot_color(tab, 0.97, 0.7) == crimson
+  expect share_figures(tab) == ["0%", "10%", "0.900", "0%", "100%"]
+  expect tab.texts(css(".verdict strong")) == ["54:00"]
 }
