@@ -1,5 +1,8 @@
 import test_tabs { BrowserTab, TestColor, css, open_tab, wait }
-import ../helpers { crimson, enter_eight, enter_town, has_shadow, ink, plot_color, plot_point }
+import ../drawing/lettering { Lettering }
+import ../helpers {
+  Unpainted, written_by, crimson, enter_eight, enter_town, has_shadow, ink, plot_color, plot_point,
+}
 
 with test_tabs
 
@@ -133,4 +136,36 @@ test "a town with no income has no curve or shares, and one cent brings them bac
   expect plot_color(tab, 0.97, 0.7) == crimson
   expect share_figures(tab) == ["0%", "10%", "0.900", "0%", "100%"]
   expect tab.texts(css(".verdict strong")) == ["54:00"]
+}
+
+// Whether each part of the page shows a share of income, for an equal town that's end to end.
+fn signs_of_income(tab: BrowserTab, people: Int, labels: [Text]) -> List<Bool> {
+  chest = (F64(people / 2) + 0.7) / F64(people)
+  caption = tab.texts(css(".caption"))[0]
+  share_figures(tab).map(figure => figure != "—") + [
+    [ink, crimson].has(plot_color(tab, chest, chest)),
+    caption.contains("%") or caption.contains("curve"),
+    tab.name_of(css("canvas")).contains("%"),
+    labels.any(text => text.contains("fifth")),
+    labels.has("The average walker"),
+  ]
+}
+
+test "there are shares and a curve exactly when there's income" with Lettering = Unpainted {} {
+  set_time_limit(120s)
+  income = each("0", "0.01")
+  tab = open_tab("/")
+  tab.set_reduced_motion(true)
+  tab.click("End to end")
+  for (brackets, each_has) in [(1, 1), (2, 3), (1, 2000)] {
+    people = brackets * each_has
+    head_count = "{each_has}"
+    enter_town(tab, "Town {people}", List.filled(brackets, (head_count[..], income[..], "")))
+    for (stop, tax) in [("Poorest", "100"), ("Richest", "50"), ("Poorest", "0")] {
+      tab.click(stop)
+      labels = written_by(() => tab.type("Flat tax", tax)).map(label => label.text)
+      signs = signs_of_income(tab, people, labels)
+      expect signs == List.filled(signs.size, income != "0")
+    }
+  }
 }
