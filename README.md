@@ -75,9 +75,10 @@ time then says that everyone is within a cent of the mean, and that only leftove
   the shadows are painted at those heights, which the tests read from the canvas's pixels. The scale
   of the shadows that lie end to end is only tested too.
 
-**The figures describe the parade that's on show.**
+**The figures describe the parade that's on show.** A town with no income has no shadows, curve or
+shares. Its shares and its Gini coefficient are dashes, and its average walker is the first, at 0:00.
 - Proved: the counts of who gains and who loses are right. In the table, a bracket's means before and
-  after are those of its own people, to the nearest cent.
+  after are those of its own people, to the nearest cent. It has a share just if the town has income.
 - Only tested: the curve, the shares and the Gini coefficient.
 
 **A town is listed as saved exactly when a new visit would find it.** One that storage won't take
@@ -103,7 +104,6 @@ look of the scenery has only been checked by eye.
   first if there are none. The page explains each case as it comes up.
 - A walker's time is the share of the town that's ahead of them, so the first arrives at 0:00. In an
   even crowd, the middle walker is the later of the two.
-- A town with no income at all counts as an equal one.
 - A share that's nearly nothing or nearly all is written as <0.001% or >99.999%.
 - A sum on the street's ruler is left out while the average walker's tag is in its way.
 

@@ -1,7 +1,7 @@
 // The frame that the curve is drawn in. Both of its axes run from 0 to 1.
 import browser
 import ../rules/words
-import ./pen { Pen, cream, gold, label, line }
+import ./pen { Pen, cream, gold, ink, label, line }
 
 pub data Plot { left: F64, top: F64, width: F64, height: F64 }
 
@@ -39,6 +39,12 @@ pub fn Plot.draw_frame(self, pen: Pen, scale_opacity: F64) {
 
   label(pen, "Share of all income, added up", @left, @top - 16.0, cream)
   pen.global_alpha = 1
+}
+
+pub fn Plot.draw_empty(self, pen: Pen) {
+  @draw_frame(pen, 0.0)
+  (x, y) = @point(0.5, 0.5)
+  label(pen, "No income to share out", x + shoulder_room * @height / 2.0, y, ink, align: :center)
 }
 
 pub fn Plot.label_fifths(self, pen: Pen, fifths: [Text]) {

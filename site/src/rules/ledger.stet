@@ -4,8 +4,17 @@ import ./census { Town }
 import ./parade { Parade }
 
 // `before` and `after` are the bracket's mean income, to the nearest cent. `share` is its part of
-// the town's income afterward.
-pub data Line { id: Int, name: Text, people: Int, before: Int, after: Int, change: Int, share: F64 }
+// the town's income afterward, if it has any.
+pub data Line {
+  id: Int,
+  name: Text,
+  people: Int,
+  before: Int,
+  after: Int,
+  change: Int,
+  share: F64?,
+}
+
 pub Line is fields.Fields
 
 pub fn lines(town: Town, taxed: Parade) -> List<Line> {
@@ -17,6 +26,7 @@ pub fn lines(town: Town, taxed: Parade) -> List<Line> {
       and is_nearest_mean(line.before, held_by(town, town.parade, id), line.people)
       and is_nearest_mean(line.after, held_by(town, taxed, id), line.people)
       and line.before + line.change == line.after
+      and (line.share is none) == (taxed.incomes.sum() == 0)
   }
 
   (had, have) = (totals(town, town.parade), totals(town, taxed))
@@ -24,12 +34,7 @@ pub fn lines(town: Town, taxed: Parade) -> List<Line> {
     bracket = town.census.brackets[id]
     people = bracket.people
     (before, after) = (mean(had[id], people), mean(have[id], people))
-    share = if taxed.total() == 0 {
-      F64(people) / F64(taxed.people())
-    } else {
-      F64(have[id]) / F64(taxed.total())
-    }
-
+    share = if taxed.has_income() { some(F64(have[id]) / F64(taxed.total())) } else { none }
     Line { id, name: bracket.name, people, before, after, change: after - before, share }
   })
 }

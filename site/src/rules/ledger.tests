@@ -8,8 +8,8 @@ test "brackets that overlap each keep their own people" {
   expect found == [(400, 375, -25), (250, 300, 50)]
 }
 
-test "in a town with no income, each bracket's share is its share of the people" {
+test "in a town with no income, no bracket has a share" {
   many = Bracket { name: "Many", people: 3, from: 0, to: 0 }
   town = Town(Census { name: "Test", brackets: [many, Bracket { ..many, people: 1 }] })
-  expect lines(town, town.parade).map(line => line.share) == [0.75, 0.25]
+  expect lines(town, town.parade).map(line => line.share) == [none, none]
 }

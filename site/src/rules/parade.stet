@@ -45,6 +45,8 @@ pub fn Parade.total(self) -> Int {
   @held_by_first(@people())
 }
 
+pub fn Parade.has_income(self) -> Bool { @total() > 0 }
+
 // The mean is seldom a whole number of cents, so this is only for showing and drawing.
 pub fn Parade.mean(self) -> F64 { F64(@total()) / F64(@people()) }
 

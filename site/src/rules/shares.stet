@@ -1,9 +1,10 @@
-// Who holds what share. Shares run from 0 to 1, and a town with no income counts as an equal one.
+// Who holds what share. Shares run from 0 to 1, and a town with no income has none.
 import ./parade { Parade }
 
 // The share of all income that the poorest `count` walkers hold.
 pub fn of_first(parade: Parade, count: Int) -> F64 {
-  if parade.total() == 0 { return F64(count) / F64(parade.people()) }
+  require parade.has_income()
+
   F64(parade.held_by_first(count)) / F64(parade.total())
 }
 
@@ -27,6 +28,8 @@ pub fn fifths(parade: Parade) -> List<F64> {
 
 // The Gini coefficient, which is twice the area between the curve and the line of equality.
 pub fn gini(parade: Parade) -> F64 {
+  require parade.has_income()
+
   people = F64(parade.people())
   var gaps = 0.0
   for count in 1..parade.people() { gaps += F64(count) / people - of_first(parade, count) }

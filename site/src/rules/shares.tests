@@ -14,9 +14,9 @@ test "the richest tenth of four people is two fifths of the last one" {
   expect is_close(between(Parade([0, 100, 300, 600]), 0.9, 1.0), 0.24)
 }
 
-test "a town with no income is equal" {
-  expect gini(Parade([0, 0, 0])) == 0.0
-  expect below(Parade([0, 0]), 0.5) == 0.5
+test "a town with a cent each is equal" {
+  expect gini(Parade([1, 1, 1])) == 0.0
+  expect below(Parade([1, 1]), 0.5) == 0.5
 }
 
 test "the Gini coefficient agrees with its definition by pairs" (others: List<Income>) {

@@ -10,7 +10,11 @@ pub view Caption() {
   <div class="caption">
     match scene.shown {
       :street => <Walker place={playback.place}/>
-      :curve => <Holdings count={playback.place + 1}/>
+      :curve if lesson.payout.after.has_income() => <Holdings count={playback.place + 1}/>
+      :curve => {
+        <p><strong>"There's no income to share out."</strong></p>
+        <p class="muted">"Nobody here casts a shadow."</p>
+      }
     }
   </div>
 }

@@ -6,6 +6,9 @@ import ../rules/shares
 import ../rules/words { exact_money, money, percent }
 import ../state/lesson
 
+// Stands for a share where there's no income to share.
+const dash = "—"
+
 table Measure | label: Str {
   poorest     | "The poorest walker"
   middle      | "The middle walker"
@@ -20,6 +23,7 @@ fn reading(measure: Measure, parade: Parade) -> Text {
     :poorest => money(parade.incomes[0])
     :middle => money(parade.incomes[parade.middle_walker()])
     :richest => money(parade.incomes[parade.people() - 1])
+    :poorer_half | :top_percent | :gini if not parade.has_income() => dash
     :poorer_half => percent(shares.below(parade, 0.5))
     :top_percent => percent(shares.between(parade, 0.99, 1.0))
     :gini => shares.gini(parade).to_fixed(3)
@@ -72,7 +76,7 @@ fn cell_text(line: Line, field: Str) -> Text {
     "before" => exact_money(line.before)
     "after" => exact_money(line.after)
     "change" => words.change(line.change)
-    "share" => percent(line.share)
+    "share" => line.share.map(percent) else dash
     else => line.name
   }
 }

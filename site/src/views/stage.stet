@@ -19,10 +19,11 @@ pub view Stage() {
   var density = 1.0
   var pointers = gestures.Pointers.new()
 
-  live fifths = shares.fifths(lesson.payout.after).map(words.percent)
   live description = match scene.shown {
     :street => "The residents pass a lamp, with shadows as tall as their incomes"
-    :curve => "The shadows make a curve. From the poorest, the fifths hold {@fifths.join(", ")}"
+    :curve if not lesson.payout.after.has_income() =>
+      "An empty plot, since there's no income to share out"
+    :curve => "The shadows make a curve. From the poorest, the fifths hold {fifths().join(", ")}"
   }
 
   fn watch(element: HTMLCanvasElement) {
@@ -54,9 +55,10 @@ pub view Stage() {
     after = lesson.payout.after
     match scene.shown {
       :street => street.draw(pen, @size, before, after, playback.now)
+      :curve if not after.has_income() => Plot(@size).draw_empty(pen)
       :curve => {
         curve.draw(pen, @size, before, after, playback.place, scene.laid)
-        Plot(@size).label_fifths(pen, @fifths)
+        Plot(@size).label_fifths(pen, fifths())
       }
     }
   }
@@ -77,6 +79,8 @@ pub view Stage() {
     }
   ></canvas>
 }
+
+fn fifths() -> List<Text> { shares.fifths(lesson.payout.after).map(words.percent) }
 
 fn drag(motion: gestures.Motion, size: (F64, F64)) {
   match scene.shown {
