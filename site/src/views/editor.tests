@@ -142,3 +142,12 @@ test "whatever is done next, typing is kept or warned about, and nothing else is
     expect (move, is_warned or is_kept) == (move, has_typed)
   }
 }
+
+test "removing a row by the keyboard leaves the focus on the nearest name" {
+  tab = open_tab("/")
+  tab.click("Edit the town")
+  tab.press_in("Remove row 5", each("enter", "space"))
+  expect tab.is_focused("Bracket, row 5") and tab.value("Bracket, row 5") == "Doctors and lawyers"
+  tab.press_in("Remove row 9", "enter")
+  expect tab.is_focused("Bracket, row 8") and tab.value("Bracket, row 8") == "The heiress"
+}
