@@ -151,3 +151,25 @@ test "removing a row by the keyboard leaves the focus on the nearest name" {
   tab.press_in("Remove row 9", "enter")
   expect tab.is_focused("Bracket, row 8") and tab.value("Bracket, row 8") == "The heiress"
 }
+
+test "in whatever order rows go, the focus takes the next name, the last, or Add a bracket" {
+  set_time_limit(120s)
+  (first, second) = (each(0..3), each(0..2))
+  tab = open_tab("/")
+  tab.click("Edit the town")
+  tab.click("Start from nothing")
+  var names: List<Text> = ["A", "B", "C"]
+  tab.paste("Bracket, row 1", names.join("\n"))
+
+  for position in [first, second, 0] {
+    tab.press_in("Remove row {position + 1}", "enter")
+    _ = names.remove(position)
+    if names.is_empty() {
+      expect tab.is_focused("Add a bracket")
+    } else {
+      place = min(position, names.size - 1)
+      expect tab.is_focused("Bracket, row {place + 1}")
+      expect tab.value(css(":focus")) == names[place]
+    }
+  }
+}
