@@ -9,7 +9,7 @@ import ../rules/draft { Draft, Field, Row }
 // Every row is drawn, so that any of them can be given the focus.
 const one_page = data_table.Query { page_size: max_brackets }
 
-pub view BracketFields(edit typed: Draft, faulty: (Int, Field)?) {
+pub view BracketFields(edit typed: Draft, faulty: (Int, Field)?, on.remove: Int) {
   live columns = Field.all.map(field => data_table.column(field.name, field.label, sortable: false))
     + [data_table.actions_column("Remove")]
   live table = data_table.table(@typed.rows, row => "{row.id}", @columns, one_page)
@@ -52,7 +52,7 @@ pub view BracketFields(edit typed: Draft, faulty: (Int, Field)?) {
           type="button"
           class="ghost icon"
           aria-label="Remove row {position + 1}"
-          on.click={@typed.rows.retain(other => other.id != row.id)}
+          on.click={on.remove(position)}
         >
           <Icon name={icons.x}/>
         </button>

@@ -62,6 +62,15 @@ pub view Editor(town: Census, on.close) {
     if @typed.rows.last() is some(row) { focus_cell(row.id, :name) }
   }
 
+  fn remove_row(position: Int) {
+    _ = @typed.rows.remove(position)
+    if (@typed.rows.get(position) else @typed.rows.last()) is some(nearest) {
+      focus_cell(nearest.id, :name)
+    } else {
+      Window.focus("add-bracket")
+    }
+  }
+
   action clear() {
     skip if running
 
@@ -87,9 +96,14 @@ pub view Editor(town: Census, on.close) {
         "A bracket's people are spread evenly between its lowest and highest income. Leave the "
         "highest blank if they all earn the same. You can paste cells from a spreadsheet."
       </p>
-      <BracketFields typed={edit @typed} faulty={@problem?.cell}/>
+      <BracketFields typed={edit @typed} faulty={@problem?.cell} on.remove={remove_row(value)}/>
       <div class="row">
-        <button type="button" disabled={@typed.rows.size >= max_brackets} on.click={add_row()}>
+        <button
+          type="button"
+          id="add-bracket"
+          disabled={@typed.rows.size >= max_brackets}
+          on.click={add_row()}
+        >
           <Icon name={icons.plus}/>"Add a bracket"
         </button>
         <button type="button" class="ghost" on.click={clear()}>"Start from nothing"</button>
