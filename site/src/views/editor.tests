@@ -173,3 +173,16 @@ test "in whatever order rows go, the focus takes the next name, the last, or Add
     }
   }
 }
+
+test "eight Escapes open and close the question four times" {
+  tab = open_tab("/")
+  tab.click("Edit the town")
+  tab.press_in("Remove row 5", "enter")
+  tab.press_in("Remove row 9", "enter")
+  for count in 1..=8 {
+    tab.press("escape")
+    expect (count, tab.is_visible("Discard your changes?")) == (count, count % 2 == 1)
+  }
+
+  expect tab.count(css("dialog[open] input[aria-label^=Bracket]")) == 8
+}
