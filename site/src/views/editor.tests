@@ -186,3 +186,31 @@ test "eight Escapes open and close the question four times" {
 
   expect tab.count(css("dialog[open] input[aria-label^=Bracket]")) == 8
 }
+
+test "however a question came up, and however often, Escape goes back to the form as it was" {
+  set_time_limit(120s)
+  (control, key) = each(
+    ("People, row 1", "escape"),
+    ("Cancel", "enter"),
+    ("Start from nothing", "enter"),
+    ("Forget this town", "enter"),
+    ("Line them up", "enter"),
+  )
+  tab = open_tab("/")
+  enter_town(tab, "First", [("3", "50", "")])
+  enter_town(tab, "Second", [("7", "50", "")])
+  tab.click("Edit the town")
+  tab.type("Town name", "First")
+  tab.press_in(control, key)
+
+  for _ in 0..6 {
+    expect tab.count(css("dialog[open]")) == 2
+    tab.press("escape")
+    expect tab.count(css("dialog[open]")) == 1
+    expect tab.is_focused(control) and tab.value("Town name") == "First"
+    tab.press("escape")
+  }
+
+  tab.click("Discard")
+  expect tab.count(css("dialog")) == 0
+}
