@@ -22,7 +22,7 @@ has only been tried in Chromium.
   them in this browser. It asks before it's closed, cleared or reloaded with changes, and before a
   town replaces a different saved one of the same name. Removing a row, or pasting over one, doesn't
   ask, and has no undo. A removed row passes the focus to the name of the row that takes its place,
-  or else of the row above, or else to Add a bracket.
+  or else of the row above, or else to Add a bracket. Escape always declines a question.
 - **Invent a town** makes one up, and doesn't save it. The samples are made up too.
 - **Copy link** shares the town, though not the tax. Back returns to the town before.
 

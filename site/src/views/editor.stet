@@ -1,4 +1,5 @@
 // The dialog in which a teacher enters a town. Nothing on the page changes until it's submitted.
+import browser
 import icons { Icon }
 import router
 import widgets/dialog
@@ -87,7 +88,7 @@ pub view Editor(town: Census, on.close) {
   }
 
   <dialog.AlertDialog class="editor" aria-label="Edit the town" on.close={leave()}>
-    <form on.submit={submit()}>
+    <form on.mount={take_over_escape()} on.submit={submit()}>
       <h2>"Who lives here?"</h2>
       <label>
         "Town name" <input id="town-name" placeholder="Our town" value={edit @typed.name}/>
@@ -118,6 +119,25 @@ pub view Editor(town: Census, on.close) {
       </footer>
     </form>
   </dialog.AlertDialog>
+}
+
+// After a few Escapes in a row, Chromium would cancel the editor along with its question, and the
+// editor would ask again. So the key is kept from the browser, and cancels just the top dialog.
+fn take_over_escape() {
+  document.on_keydown(event => {
+    if event.key != "Escape" or event.is_composing { return }
+    event.prevent_default()
+    cancel_top_dialog()
+  }, capture: true)
+}
+
+action cancel_top_dialog() {
+  queue if running
+
+  top = document.query_selector("dialog.confirm") else document.query_selector("dialog.editor")
+  if top is some(open) {
+    _ = await open.dispatch_event(Event("cancel", cancelable: true))
+  }
 }
 
 fn may_discard() -> Bool {
