@@ -49,6 +49,7 @@ began, the note under the sliders owns up to the rounding.
 - Proved: the tax is the chosen percent. A dividend that the town can afford is paid exactly, and
   otherwise it pays the most that it can. Zero on either slider changes nothing, and sharing
   everything leaves everyone within a cent of the mean.
+- Proved: the count of those who end further from the mean is right.
 - Proved: a slider's thumb is at an end only if nothing, or everything, is taxed. For the dividend,
   that needs a notch between the ends, which a mean of a cent or less doesn't give.
 - Only tested: which percent or sum a slider's notch stands for, and that the other slider follows.

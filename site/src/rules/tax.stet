@@ -198,3 +198,20 @@ pub fn fortunes(before: Parade, after: Parade) -> Fortunes {
 
   counted
 }
+
+// How many people end further from the mean than they began, which only rounding can do.
+pub fn strays(before: Parade, after: Parade) -> Int {
+  require before.incomes.size == after.incomes.size
+  spec people = before.incomes.size
+  claim result == range_list(0, people).count(
+    place => (after.incomes[place] * people - after.incomes.sum()).abs()
+      > (before.incomes[place] * people - before.incomes.sum()).abs()
+  )
+
+  var count = 0
+  for place in 0..before.people() {
+    if after.gap_to_mean(place) > before.gap_to_mean(place) { count += 1 }
+  }
+
+  count
+}

@@ -55,3 +55,12 @@ test "someone on the mean neither gains nor loses" {
   after = pay(incomes, :tax(50)).after
   expect fortunes(Parade(incomes), after) == Fortunes { gainers: 2, losers: 1 }
 }
+
+test "a stray may be on either side of the mean, and isn't someone who only mirrors it" {
+  // The mean is 10.
+  before = Parade([0, 9, 11, 20])
+  expect strays(before, before) == 0
+  expect strays(before, Parade([2, 8, 11, 19])) == 1
+  expect strays(before, Parade([2, 8, 12, 18])) == 2
+  expect strays(before, Parade([1, 11, 11, 17])) == 0
+}

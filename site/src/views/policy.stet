@@ -73,6 +73,7 @@ view Accounts() {
 
 view Moral() {
   live is_unmoved = lesson.payout.after.average_walker() == lesson.town.parade.average_walker()
+  live strays = tax.strays(lesson.town.parade, lesson.payout.after)
 
   <p class="moral">
     if lesson.payout.pot == 0 {
@@ -84,6 +85,9 @@ view Moral() {
       "Shadows move toward the mean without crossing it, so the average walker arrives at the same time."
     } else {
       "Rounding to cents has tipped someone across the mean, which moves the average walker."
+    }
+    if @strays > 0 {
+      " The rounding leaves {@strays.with_noun("person", "people")} slightly further from the mean than they began."
     }
   </p>
 }

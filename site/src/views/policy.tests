@@ -70,3 +70,30 @@ test "the dividend can be raised to the mean from a tax that takes nearly all" {
   tab.press_in("Equal dividend", "end")
   expect tab.texts(css(".setting")) == ["Flat tax 100%", "Equal dividend $45,000"]
 }
+
+const toward_the_mean = "Shadows move toward the mean without crossing it, so the average walker arrives at the same time."
+
+const one_stray = " The rounding leaves 1 person slightly further from the mean than they began."
+
+test "the note owns up to rounding that takes someone further from the mean, and only then" {
+  tab = open_tab("/")
+  enter_town(tab, "Four", [("1", "0", ""), ("1", "100.11", ""), ("2", "150.17", "")])
+  tab.type("Flat tax", "10")
+  tab.type("Walker at the lamp", "2")
+  expect tab.texts(css(".caption strong, .verdict strong")) == ["Bracket 2 · $100.10", "30:00"]
+  expect tab.texts(css(".moral")) == [toward_the_mean + one_stray]
+
+  enter_town(tab, "Two", [("1", "100", ""), ("1", "300", "")])
+  tab.type("Flat tax", "10")
+  expect tab.texts(css(".now"))[..2] == ["$110", "$290"]
+  expect tab.texts(css(".moral")) == [toward_the_mean]
+}
+
+test "the note owns up to it when everything is shared, too" {
+  tab = open_tab("/")
+
+  // The mean is $100.004, and the fourth walker gets a leftover cent.
+  enter_town(tab, "Five", [("4", "100", ""), ("1", "100.02", "")])
+  tab.type("Flat tax", "100")
+  expect tab.texts(css(".moral"))[0].ends_with("reach it." + one_stray)
+}
