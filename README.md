@@ -59,6 +59,8 @@ not a rounded one, so a leftover cent decides it when everything is shared. The 
 time then says that everyone is within a cent of the mean, and that only leftover cents set the time.
 - Proved: there always is such a walker, and the one that's found is the first. They lead the parade
   only if everyone has exactly the mean.
+- Proved: if the tax collects everything, everyone ends within a cent of the mean, and the average
+  walker is the first with a leftover cent, or the very first if there are none.
 - Only tested: that the street, the curve, the slider's mark, the Average stop and the verdict all
   point to that walker, by incomes after the tax. So are the time and the mean that are shown, and
   that a march never skips that walker.

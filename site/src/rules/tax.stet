@@ -156,6 +156,33 @@ pub proof fn sharing_all_leaves_everyone_within_a_cent_of_the_mean(town: Parade,
   }
 }
 
+// The verdict relies on this. Since taxes round up, a rate just under 100% can take everything too.
+pub proof fn if_all_is_shared_leftover_cents_set_the_time(town: Parade, rate: Rate) {
+  spec people = town.incomes.size
+  spec total = town.incomes.sum()
+  spec payout = redistribute(town, rate)
+  claim if payout.pot == total {
+    every income in payout.after.incomes { (income * people - total).abs() < people }
+  }
+
+  claim if payout.pot == total {
+    payout.after.average_walker()
+      == if payout.leftover_cents == 0 { 0 } else { people - payout.leftover_cents }
+  }
+
+  if payout.pot == total {
+    prove every income in town.incomes { rate.tax_on(income) == income }
+    prove every place, income in payout.after.incomes {
+      income == payout.dividend + (if place >= people - payout.leftover_cents { 1 } else { 0 })
+    }
+
+    prove every place, income in payout.after.incomes {
+      (income * people >= total)
+        == (payout.leftover_cents == 0 or place >= people - payout.leftover_cents)
+    }
+  }
+}
+
 // If cents could be split, everyone would keep the untaxed part of their own income, and get the
 // taxed part of the mean. Both sides are scaled up to stay whole.
 pub proof fn rounding_moves_nobody_by_two_cents(town: Parade, rate: Rate, place: Int) {

@@ -16,6 +16,8 @@ pub view Verdict() {
     <p class="reason">
       if @place == 0 {
         "Everyone has exactly the mean of {@mean}, so the first walker reaches it."
+      } else if lesson.payout.pot == lesson.town.parade.total() {
+        "Everyone is within a cent of the mean of {@mean}, so only leftover cents set the time."
       } else {
         share = words.percent(F64(@place) / F64(lesson.people))
         "That's after {@place.with_commas()} of {lesson.people.with_commas()} people ({share}) "
