@@ -18,6 +18,7 @@ has only been tried in Chromium.
 - **Drag the tax or the dividend.** All the tax is paid back out, so either one settles the other. A
   pale outline shows a shadow as it was before.
 - **End to end** lays the shadows along the Lorenz curve. Click or drag on it to read who holds what.
+  Under the scale of people, a gold band has what each fifth holds.
 - **Edit the town** takes brackets and head counts, typed or pasted from a spreadsheet, and keeps
   them in this browser. It asks before it's closed, cleared or reloaded with changes, and before a
   town replaces a different saved one of the same name. Removing a row, or pasting over one, doesn't

@@ -138,7 +138,7 @@ fn mark_average(pen: Pen, plot: Plot, parade: Parade, right_edge: F64) {
   // The tag goes up and to the left, unless its far corner would be off the plot or on the key.
   (across, down) = (x - 150.0 - plot.left, y - 68.0 - plot.top)
   has_room = down >= 0.0 and (across >= key_width or down >= key_height)
-  (tag_x, tag_y) = if has_room { (x - 70.0, y - 56.0) } else { (x, y + 64.0) }
+  (tag_x, tag_y) = if has_room { (x - 70.0, y - 56.0) } else { (x, min(y + 64.0, plot.bottom() - 14.0)) }
   tag(pen, average_name(right_edge), tag_x, tag_y, (plot.left, right_edge), points_at: (x, y))
   disc(pen, x, y, 4.0, crimson)
 }
@@ -147,7 +147,7 @@ fn mark_average(pen: Pen, plot: Plot, parade: Parade, right_edge: F64) {
 fn mark_first(pen: Pen, plot: Plot, parade: Parade, count: Int) {
   (x, y) = point_after(plot, parade, count)
   line(pen, (plot.left, y), (x, y), faint_ink)
-  line(pen, (x, plot.top + plot.height), (x, y), faint_ink)
+  line(pen, (x, plot.bottom()), (x, y), faint_ink)
   disc(pen, x, y, 6.0, ink)
   disc(pen, x, y, 4.0, cream)
 }

@@ -38,12 +38,31 @@ test "under each fifth of the curve is what it holds after tax" with Lettering =
   tab.set_reduced_motion(true)
   tab.click("End to end")
   floor = plot_point(tab, 0.0, 0.0).1
-  under = written_by(() => tab.type("Flat tax", "50")).filter(label => label.y > floor)
-  expect texts(under)
-    == ["11.6%", "13.1%", "14.4%", "16.5%", "44.5%", "What each fifth holds, poorest first"]
+  under = written_by(() => tab.type("Flat tax", "50")).filter(label => label.y > floor + 45.0)
+  expect texts(under) == ["11.6%", "13.1%", "14.4%", "16.5%", "44.5%", "What each fifth holds"]
   for fifth, middle in [0.1, 0.3, 0.5, 0.7, 0.9] {
     expect is_near(under[fifth].x, plot_point(tab, middle, 0.0).0)
   }
+}
+
+test "the scale of people is on the fifths' edges, clear of their shares"
+    with Lettering = Unpainted {} {
+  (width, height) = each((1366, 768), (390, 800))
+  tab = open_tab("/")
+  tab.set_reduced_motion(true)
+  tab.resize(width, height)
+  labels = written_by(() => tab.click("End to end"))
+  floor = plot_point(tab, 0.0, 0.0).1
+  under = labels.filter(label => label.y > floor + 1.0).sorted_by(label => label.y)
+  expect texts(under) == [
+    "0%", "20%", "40%", "60%", "80%", "100%", "Share of people, poorest first",
+    "3.1%", "6.1%", "8.8%", "13%", "68.9%", "What each fifth holds",
+  ]
+  for step, label in under[..6] {
+    expect is_near(label.x, plot_point(tab, 0.2 * F64(step), 0.0).0)
+  }
+
+  expect illegible(tab, labels) == []
 }
 
 test "the curve's scale runs from nothing up to everything" with Lettering = Unpainted {} {
