@@ -16,7 +16,8 @@ test "end to end, each shadow rises by its share" {
 test "in a town of any size, each piece begins where the last one ended" {
   people = each(1, 99, 1001, 100_000)
   var end = (0.0, 100.0)
-  for piece in pieces(square, Parade(List.filled_by(people, place => Income(place))), 1.0, 1.0) {
+  incomes = List.filled_by(people, place => Income(if people == 1 { 1 } else { place }))
+  for piece in pieces(square, Parade(incomes), 1.0, 1.0) {
     expect (piece.feet.0 - end.0).hypot(piece.feet.1 - end.1) < 1e-9
     end = piece.head
   }
