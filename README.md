@@ -109,6 +109,8 @@ look of the scenery has only been checked by eye.
   first if there are none. The page explains each case as it comes up.
 - A walker's time is the share of the town that's ahead of them, so the first arrives at 0:00. In an
   even crowd, the middle walker is the later of the two.
+- End to end, a shadow is a person lying down, in a plainer outline if it's small. It's a bare line
+  if it has no income, if it's under 9 pixels long, or if it rises less than that in a town of 50 or more.
 - A share that's nearly nothing or nearly all is written as <0.001% or >99.999%.
 - A sum on the street's ruler is left out while the average walker's tag is in its way.
 

@@ -28,7 +28,7 @@ pub fn has_shadow(tab: BrowserTab, height: F64, color: TestColor, left: F64 = 0.
 
 pub fn plot_point(tab: BrowserTab, people: F64, income: F64) -> (F64, F64) {
   box = tab.bounding_box(css("canvas"))
-  height = box.height - 124.0
+  height = box.height - 132.0
   (56.0 + people * (box.width - 56.0 - 0.12 * height), 36.0 + (1.0 - income) * height)
 }
 

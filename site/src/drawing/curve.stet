@@ -13,8 +13,17 @@ import ./plot { Plot }
 // A curve of more pieces than this would look no smoother.
 const most_pieces = 1000
 
-// A shadow that rises fewer pixels than this is drawn as a plain stroke.
+// A shadow that's fewer pixels long than this is drawn as a plain stroke. In a crowd it has to rise
+// that far, since so many tiny figures would only fray the curve.
 const shortest_figure = 9.0
+const smallest_crowd = 50
+
+// Lying down, a shorter one than this is drawn as a doll.
+const shortest_costume = 70.0
+
+// Lying down makes nobody broader than someone of this height, or a town of one would fill the
+// plot.
+const broadest_build = 180.0
 
 // The key has this much of the plot's top left corner.
 const key_width = 180.0
@@ -23,24 +32,27 @@ const key_height = 52.0
 const faint_ink = "rgb(23 16 41 / 0.7)"
 
 // One shadow, or in a large town a run of neighbors' shadows that ends at `place`.
-data Piece { place: Int, is_single: Bool, feet: (F64, F64), head: (F64, F64) }
+data Piece { place: Int, is_single: Bool, is_in_crowd: Bool, feet: (F64, F64), head: (F64, F64) }
 
 // As `laid` goes from 0 to 1, the shadows stand side by side, climb onto each other's heads, and
 // lean over until they touch.
 pub fn draw(pen: Pen, size: (F64, F64), before: Parade, after: Parade, place: Int, laid: F64) {
   plot = Plot(size)
   (stacked, leaned) = (ease((laid - 0.2) / 0.55).powi(3), ease((laid - 0.75) / 0.25))
-  plot.draw_frame(pen, leaned)
+  plot.draw_light(pen)
 
+  // The scales are only true once the shadows lie end to end, so they fade in with the rest.
   pen.global_alpha = leaned
+  plot.draw_grid(pen)
   polygon(pen, points(plot, after), "rgb(120 50 80 / 0.16)")
   draw_equality(pen, plot)
   if before.incomes != after.incomes { draw_untaxed(pen, plot, before) }
 
   pen.global_alpha = 1
-  draw_shadows(pen, pieces(plot, after, stacked, leaned), after.average_walker())
+  draw_shadows(pen, plot, pieces(plot, after, stacked, leaned), after.average_walker())
 
   pen.global_alpha = leaned
+  plot.label_scales(pen)
   mark_average(pen, plot, after, size.0)
   if place + 1 < after.people() { mark_first(pen, plot, after, place + 1) }
   pen.global_alpha = 1
@@ -78,23 +90,46 @@ fn pieces(plot: Plot, parade: Parade, stacked: F64, leaned: F64) -> List<Piece> 
     Piece {
       place: to - 1,
       is_single: to == from + 1,
+      is_in_crowd: parade.people() >= smallest_crowd,
       feet: plot.point(middle - lean, low / ceiling),
       head: plot.point(middle + lean, high / ceiling),
     }
   })
 }
 
-fn Piece.is_figure(self) -> Bool { @is_single and @feet.1 - @head.1 >= shortest_figure }
+fn Piece.run(self) -> F64 { @head.0 - @feet.0 }
+fn Piece.rise(self) -> F64 { @feet.1 - @head.1 }
+fn Piece.length(self) -> F64 { @run().hypot(@rise()) }
+
+// Someone with no income casts no shadow, so there the curve is just a line.
+fn Piece.is_figure(self) -> Bool {
+  extent = if @is_in_crowd { @rise() } else { @length() }
+  @is_single and @rise() > 0.0 and extent >= shortest_figure
+}
+
+// A figure keeps a person's proportions, unless it's so low that it would spill out of the light.
+fn Piece.shape(self, plot: Plot) -> Path2D {
+  is_doll = @length() < shortest_costume and @run() > @rise() / 3.0
+  (outline, reach) = if is_doll {
+    (figure.doll(), figure.doll_reach)
+  } else {
+    (figure.outline(@place, 0.0), figure.outline_reach)
+  }
+
+  room = plot.light_bottom() - (@feet.1 + @head.1) / 2.0
+  build = min(@length(), min(broadest_build, room / reach))
+  figure.leaning(outline, @feet, @head, max(@rise(), build))
+}
 
 // The average walker's goes in front, where no neighbor can hide it.
-fn draw_shadows(pen: Pen, take all: List<Piece>, average: Int) {
+fn draw_shadows(pen: Pen, plot: Plot, take all: List<Piece>, average: Int) {
   marked = all.remove(all.partition_point(piece => piece.place < average))
-  draw_pieces(pen, all, ink)
-  draw_pieces(pen, [marked], crimson)
+  draw_pieces(pen, plot, all, ink)
+  draw_pieces(pen, plot, [marked], crimson)
 }
 
 // The short ones share a path, so that there are no seams between them.
-fn draw_pieces(pen: Pen, all: [Piece], color: Str) {
+fn draw_pieces(pen: Pen, plot: Plot, all: [Piece], color: Str) {
   pen.begin_path()
   for piece in all {
     if piece.is_figure() { continue }
@@ -107,10 +142,7 @@ fn draw_pieces(pen: Pen, all: [Piece], color: Str) {
   pen.line_cap = :round
   pen.stroke()
 
-  for piece in all.filter(it => it.is_figure()) {
-    shape = figure.leaning(figure.outline(piece.place, 0.0), piece.feet, piece.head)
-    figure.fill(pen, shape, color)
-  }
+  for piece in all.filter(it => it.is_figure()) { figure.fill(pen, piece.shape(plot), color) }
 }
 
 fn draw_equality(pen: Pen, plot: Plot) {
@@ -138,7 +170,12 @@ fn mark_average(pen: Pen, plot: Plot, parade: Parade, right_edge: F64) {
   // The tag goes up and to the left, unless its far corner would be off the plot or on the key.
   (across, down) = (x - 150.0 - plot.left, y - 68.0 - plot.top)
   has_room = down >= 0.0 and (across >= key_width or down >= key_height)
-  (tag_x, tag_y) = if has_room { (x - 70.0, y - 56.0) } else { (x, min(y + 64.0, plot.bottom() - 14.0)) }
+  (tag_x, tag_y) = if has_room {
+    (x - 70.0, y - 56.0)
+  } else {
+    (x, min(y + 64.0, plot.light_bottom() - 14.0))
+  }
+
   tag(pen, average_name(right_edge), tag_x, tag_y, (plot.left, right_edge), points_at: (x, y))
   disc(pen, x, y, 4.0, crimson)
 }
@@ -147,7 +184,7 @@ fn mark_average(pen: Pen, plot: Plot, parade: Parade, right_edge: F64) {
 fn mark_first(pen: Pen, plot: Plot, parade: Parade, count: Int) {
   (x, y) = point_after(plot, parade, count)
   line(pen, (plot.left, y), (x, y), faint_ink)
-  line(pen, (x, plot.bottom()), (x, y), faint_ink)
+  line(pen, (x, plot.light_bottom()), (x, y), faint_ink)
   disc(pen, x, y, 6.0, ink)
   disc(pen, x, y, 4.0, cream)
 }

@@ -6,6 +6,10 @@ import ./pen { Pen }
 
 const outline_height = 100.0
 
+// How far each kind of figure reaches to either side, as a share of its height.
+pub const outline_reach = 0.15
+pub const doll_reach = 0.34
+
 // `hat` is part of an SVG path, from the nape to the brow, with y going up. The coat or the skirt
 // ends at the height `hem`, where it's `flare` to each side.
 table Costume | hem: F64 | flare: F64 | hat: Str {
@@ -34,16 +38,25 @@ fn leg(hem: F64, foot: F64) -> Text {
   "H{knee - 3.4} L{foot - 2.0} 4 Q{foot - 7.0} 3 {foot - 7.0} 0 H{foot + 2.4} L{knee + 3.4} {hem}"
 }
 
-// Moves an outline so that its soles are at `feet`, and its top is at `head`. How broad it is goes
-// by how far it rises, so leaning over doesn't make it look richer.
-pub fn leaning(shape: Path2D, feet: (F64, F64), head: (F64, F64)) -> Path2D {
+// A person who is too small for a costume to show, seen from the front. The head is large, and the
+// feet are apart, so that they don't run into the head of the next in a chain.
+pub fn doll() -> Path2D {
+  head = "M0 100 A14 14 0 0 1 0 72 A14 14 0 0 1 0 100"
+  left = "M-4 74 V69 L-32 63 Q-37 57 -31 53 L-11 56 V38 L-23 5 Q-20 0 -12 0 L0 27"
+  right = "L12 0 Q20 0 23 5 L11 38 V56 L31 53 Q37 57 32 63 L4 69 V74"
+  Path2D("{head} {left} {right} Z")
+}
+
+// Moves an outline so that its soles are at `feet`, and its top is at `head`. It's as broad as
+// someone who stands `build` pixels tall.
+pub fn leaning(shape: Path2D, feet: (F64, F64), head: (F64, F64), build: F64) -> Path2D {
   (run, rise) = ((head.0 - feet.0) / outline_height, (feet.1 - head.1) / outline_height)
   tilt = run.atan2(rise)
   placed = Path2D()
   placed.add_path(
     shape,
-    a: rise * tilt.cos(),
-    b: rise * tilt.sin(),
+    a: build / outline_height * tilt.cos(),
+    b: build / outline_height * tilt.sin(),
     c: run,
     d: -rise,
     e: feet.0,
@@ -53,7 +66,7 @@ pub fn leaning(shape: Path2D, feet: (F64, F64), head: (F64, F64)) -> Path2D {
 }
 
 pub fn standing(shape: Path2D, feet: (F64, F64), height: F64) -> Path2D {
-  leaning(shape, feet, (feet.0, feet.1 - height))
+  leaning(shape, feet, (feet.0, feet.1 - height), height)
 }
 
 pub fn fill(pen: Pen, shape: Path2D, color: Str) {

@@ -169,3 +169,39 @@ test "there are shares and a curve exactly when there's income" with Lettering =
     }
   }
 }
+
+// The color at a point of the shadow that lies from `feet` to `head`. It's `along` that, and
+// `across` to one side, as shares of the shadow's length.
+fn color_on(
+  tab: BrowserTab,
+  feet: (F64, F64),
+  head: (F64, F64),
+  along: F64,
+  across: F64,
+) -> TestColor {
+  (dx, dy) = (head.0 - feet.0, head.1 - feet.1)
+  tab.color_at(css("canvas"), feet.0 + along * dx - across * dy, feet.1 + along * dy + across * dx)
+}
+
+test "a small town's shadows lie from one point of the curve to the next, shaped like people" {
+  set_time_limit(120s)
+  tab = open_tab("/")
+  tab.set_reduced_motion(true)
+  tab.resize(1366, 768, pixel_ratio: 2.0)
+  enter_town(tab, "Thirty", [("6", "1", ""), ("24", "100", "")])
+  tab.click("End to end")
+
+  // One lies almost flat, and the other is well up the slope. The town has $2,406.
+  for (place, ahead, income) in [(3.0, 3.0, 1.0), (16.0, 1006.0, 100.0)] {
+    feet = plot_point(tab, place / 30.0, ahead / 2406.0)
+    head = plot_point(tab, (place + 1.0) / 30.0, (ahead + income) / 2406.0)
+    for (part, along, across, is_dark) in [
+      ("crown", 0.96, 0.0, true), ("past the crown", 1.04, 0.0, false),
+      ("beside the neck", 0.73, 0.15, false), ("left arm", 0.6, -0.18, true),
+      ("right arm", 0.6, 0.18, true), ("foot", 0.05, 0.16, true),
+      ("past the foot", -0.04, 0.18, false),
+    ] {
+      expect (part, color_on(tab, feet, head, along, across) == ink) == (part, is_dark)
+    }
+  }
+}
