@@ -98,7 +98,7 @@ If there's no room for that copy, the save or Forget fails. This is only tested.
 
 The controls, the editor's questions, and how sums are written, are only tested. So are the
 figures and tags on the canvas: what they say, where they stand, and that they don't overlap. The
-look of the scenery has only been checked by eye.
+look of the scenery, and the table's colors, have only been checked by eye.
 
 ## Choices that the brief left open
 

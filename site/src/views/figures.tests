@@ -24,3 +24,10 @@ test "the table shows what each bracket gains or loses" {
     "Horse breeders 24 $90,000.00 $81,600.00 −$8,400.00 89.2%",
   ]
 }
+
+test "the table's headings are clear of its edges" {
+  tab = open_tab("/")
+  box = tab.bounding_box(css(".figures table"))
+  (first, last) = (tab.bounding_box("Bracket"), tab.bounding_box("Share after"))
+  expect first.x > box.x + 4.0 and last.x + last.width < box.x + box.width - 4.0
+}
