@@ -135,9 +135,7 @@ action cancel_top_dialog() {
   queue if running
 
   top = document.query_selector("dialog.confirm") else document.query_selector("dialog.editor")
-  if top is some(open) {
-    _ = await open.dispatch_event(Event("cancel", cancelable: true))
-  }
+  if top?.as<HTMLDialogElement>() is some(open) { await open.request_close() }
 }
 
 fn may_discard() -> Bool {
