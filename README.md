@@ -50,7 +50,8 @@ began, the note under the sliders owns up to the rounding.
 - Proved: the tax is the chosen percent. A dividend that the town can afford is paid exactly, and
   otherwise it pays the most that it can. Zero on either slider changes nothing, and sharing
   everything leaves everyone within a cent of the mean.
-- Proved: the count of those who end further from the mean is right.
+- Proved: the count of those who end further from the mean is right. That the note shows it is only
+  tested.
 - Proved: a slider's thumb is at an end only if nothing, or everything, is taxed. For the dividend,
   that needs a notch between the ends, which a mean of a cent or less doesn't give.
 - Only tested: which percent or sum a slider's notch stands for, and that the other slider follows.
@@ -110,7 +111,8 @@ look of the scenery, and the table's colors, have only been checked by eye.
 - A walker's time is the share of the town that's ahead of them, so the first arrives at 0:00. In an
   even crowd, the middle walker is the later of the two.
 - End to end, a shadow is a person lying down, in a plainer outline if it's small. It's a bare line
-  if it has no income, if it's under 9 pixels long, or if it rises less than that in a town of 50 or more.
+  if it has no income, if it's under 9 pixels long, or if it rises less than that in a town of 50
+  or more.
 - A share that's nearly nothing or nearly all is written as <0.001% or >99.999%.
 - A sum on the street's ruler is left out while the average walker's tag is in its way.
 
