@@ -55,11 +55,6 @@ pub fn Parade.times_the_mean(self, income: Income) -> F64 {
   F64(income * @people()) / F64(@total())
 }
 
-// How far a walker is from the mean, times the head count, which keeps it exact.
-pub fn Parade.gap_to_mean(self, place: Int) -> Int {
-  (@incomes[place] * @people() - @total()).abs()
-}
-
 // The place of the walker who is at the lamp when half of the parade's time has gone.
 pub fn Parade.middle_walker(self) -> Int { @people() / 2 }
 

@@ -228,16 +228,26 @@ pub fn fortunes(before: Parade, after: Parade) -> Fortunes {
 
 // How many people end further from the mean than they began, which only rounding can do.
 pub fn strays(before: Parade, after: Parade) -> Int {
-  require before.incomes.size == after.incomes.size
+  require before.incomes.size == after.incomes.size and before.total() == after.total()
   spec people = before.incomes.size
   claim result == range_list(0, people).count(
     place => (after.incomes[place] * people - after.incomes.sum()).abs()
       > (before.incomes[place] * people - before.incomes.sum()).abs()
   )
 
+  // A move ends further away if its midpoint is past the mean. Doubling both keeps the loop's sums
+  // whole, and small enough to be quick in a browser.
+  twice_total = 2 * before.total()
+  (low, high) = (twice_total / before.people(), twice_total.ceil_div(before.people()))
   var count = 0
-  for place in 0..before.people() {
-    if after.gap_to_mean(place) > before.gap_to_mean(place) { count += 1 }
+  for place, had in before.incomes {
+    has = after.incomes[place]
+    is_stray = (has > had and has + had > low) or (has < had and has + had < high)
+    prove (has + had > low) == ((has + had) * people > twice_total)
+    prove (has + had < high) == ((has + had) * people < twice_total)
+    prove is_stray
+      == ((has * people - after.incomes.sum()).abs() > (had * people - before.incomes.sum()).abs())
+    if is_stray { count += 1 }
   }
 
   count
