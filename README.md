@@ -27,9 +27,38 @@ has only been tried in Chromium.
 - **Invent a town** makes one up, and doesn't save it. The samples are made up too.
 - **Copy link** shares the town, though not the tax. Back returns to the town before.
 
-A bracket's people are spread evenly over its range. A town has up to 40 brackets and 100,000 people,
-with incomes from $0 to $1 billion. In a large crowd some walkers slip by between frames, so that
-the show lasts a minute or two, but all of them are counted.
+A bracket's people are spread evenly over its range, and a blank highest income means that all earn
+the same. If it has a **mean income,** they're spread over the widest part of the range that's
+centered on the mean.
+
+A bracket that's marked **and over** is open at the top. It needs a mean, and a lowest income above
+$0. Its incomes have a Pareto tail: the richest fraction p of its people hold p to the power
+(lowest ÷ mean) of its income, each to within a dollar. It's refused if the richest would pass
+$1 billion. A note under the town's figures says that those incomes are estimated.
+
+A town has up to 50 brackets and 100,000 people, with incomes from $0 to $1 billion. In a large crowd
+some walkers slip by between frames, so that the show lasts a minute or two, but all of them are
+counted.
+
+### Paste a table
+
+That button, in the editor, takes a published table. Each line has cells separated by tabs: a range,
+a count or a percent (with %), and perhaps the bracket's mean.
+
+- A range reads "$1 to $9", "$1–$9", "$1-$9", "$1 under $9", "Under $9", "Less than $9",
+  "$9 and over", "$9 or more" or "$9+", in any letter case. It names the bracket too.
+- A line whose first cell has no sum with a dollar sign is passed over. Any other line that can't be
+  read, or has a fourth filled cell, refuses the table by its line number.
+- A table is also refused if nobody is in it, if it mixes counts and percents, or if its percents
+  don't total from 99 to 101.
+- Counts that total 100,000 or less are kept. Larger counts, and percents, are scaled to 10,000
+  walkers by the largest remainders, and the later line wins a tie. A bracket with no walkers is left
+  out.
+- The town's mean is the one that's typed, or else the one on a line that starts with "Mean". If just
+  one open bracket lacks a mean, it gets the one that brings the walkers to the town's, to the nearest
+  cent, halves up. The table is refused if that's below its lowest income. No mean is ever guessed.
+- A refused table changes nothing. An accepted one replaces the rows, after a question if they've been
+  changed, and the editor says what it scaled, passed over, left out and worked out.
 
 ## Its rules
 
@@ -72,6 +101,13 @@ time then says that everyone is within a cent of the mean, and that only leftove
   just its head count, with incomes inside its range, even where brackets overlap.
 - Only tested: reading what's typed, pasted, saved or linked, and that a whole bracket is spread
   evenly. The proof of that stops at the formula for one person's income.
+
+**A bracket with a mean has exactly its people times that mean,** before tax, with everyone inside its
+range.
+
+**A scaled table has exactly 10,000 walkers,** and each bracket is less than one from its exact share.
+
+**A town that was saved or linked before brackets had means gives the same parade as it did.**
 
 **Giants are never shortened to fit.** All the shadows in a picture share one scale.
 - Proved: the street's camera has room for the walker who is nearest the lamp, and for all who have
