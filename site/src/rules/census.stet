@@ -2,7 +2,7 @@
 import json { Json }
 import ./parade { Income, Parade, max_people }
 
-pub const max_brackets = 40
+pub const max_brackets = 50
 pub const max_name_length = 40
 
 pub type HeadCount = Int where 1 <= it <= max_people

@@ -41,7 +41,8 @@ test "each mistake is named" {
   expect complaint([Row { ..good, from: "" }]).starts_with("Row 1: The lowest income must be")
   expect complaint([Row { ..good, to: "4" }]) == "Row 1: The highest income is below the lowest."
   expect complaint([Row { ..good, name: "é".repeat(41) }]).starts_with("Row 1: The name can have")
-  expect complaint(List.filled(41, Row { ..good, people: "1" })).ends_with("up to 40 brackets.")
+  expect complaint(List.filled(50, Row { ..good, people: "1" })) == ""
+  expect complaint(List.filled(51, Row { ..good, people: "1" })).ends_with("up to 50 brackets.")
 }
 
 test "nothing that's typed can cause a panic" (rows: List<Row>) { _ = complaint(rows) }

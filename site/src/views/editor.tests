@@ -28,8 +28,8 @@ test "a mistake is pointed at even if it has scrolled far out of sight" {
   tab.resize(390, 800)
   tab.click("Edit the town")
   tab.type("People, row 1", "many")
-  for _ in 0..30 { tab.click("Add a bracket") }
-  expect tab.is_disabled("Add a bracket") and tab.is_focused("Bracket, row 40")
+  for _ in 0..40 { tab.click("Add a bracket") }
+  expect tab.is_disabled("Add a bracket") and tab.is_focused("Bracket, row 50")
   tab.click("Line them up")
   expect tab.is_focused("People, row 1")
 }
@@ -81,7 +81,7 @@ test "cells from a spreadsheet spread out from the field that they're pasted in"
 test "a paste that doesn't fit changes nothing, and says why" {
   tab = open_tab("/")
   tab.click("Edit the town")
-  tab.paste("People, row 1", each("1\t2\t3\t4", "1\n".repeat(41)))
+  tab.paste("People, row 1", each("1\t2\t3\t4", "1\n".repeat(51)))
   expect tab.value("People, row 1") == "40"
   expect tab.has_text(css(".toast"), "don't fit")
 }
