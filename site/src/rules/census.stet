@@ -1,6 +1,7 @@
 // A town as a teacher describes it, and the parade that its residents make.
 import json { Json }
 import ./parade { Income, Parade, max_people }
+import ./spread
 
 pub const max_brackets = 50
 pub const max_name_length = 40
@@ -8,7 +9,9 @@ pub const max_name_length = 40
 pub type HeadCount = Int where 1 <= it <= max_people
 pub type Name = Text where not it.is_blank() and it.char_count() <= max_name_length
 
-pub data Bracket { name: Name, people: HeadCount, from: Income, to: Income } where from <= to
+pub data Bracket { name: Name, people: HeadCount, from: Income, to: Income, mean: Income? = none }
+  where from <= (mean else from) <= to
+
 pub Bracket is Json
 
 // The brackets may come in any order, and may overlap.
@@ -17,18 +20,14 @@ pub data Census { name: Name, brackets: List<Bracket> }
 
 pub Census is Json
 
-// The bracket's range is cut into a slice for each person, who earns the middle of theirs. Both
-// halves are measured from their own end, so that their roundings cancel in the bracket's total.
-fn Bracket.income_of(self, rank: Int) -> Income {
-  require 0 <= rank < @people
-  claim @from <= result <= @to
+fn Bracket.incomes(self) -> List<Income> {
+  claim result.size == @people
+  claim every income in result { @from <= income <= @to }
+  claim if @mean is some(mean) { result.sum() == @people * mean }
 
-  // That's less than a cent from the exact middle of the slice.
-  claim (2 * @people * (result - @from) - (2 * rank + 1) * (@to - @from)).abs() < 2 * @people
-
-  from_end = min(rank, @people - 1 - rank)
-  inset = (@to - @from) * (2 * from_end + 1) / (2 * @people)
-  if from_end == rank { @from + inset } else { @to - inset }
+  mean = @mean else return spread.evenly(@people, @from, @to)
+  reach = min(mean - @from, @to - mean)
+  spread.evenly(@people, mean - reach, mean + reach)
 }
 
 // `bracket` is a position in the census.
@@ -44,12 +43,12 @@ fn Census.line_up(self) -> List<Resident> {
 
   var residents = List<Resident>()
   for position, bracket in @brackets {
-    for rank in 0..bracket.people {
+    for rank, income in bracket.incomes() {
       invariant every other in 0..@brackets.size {
         residents.count(resident => resident.bracket == other) == @lined_up(other, position, rank)
       }
 
-      residents.push(Resident { income: bracket.income_of(rank), bracket: position })
+      residents.push(Resident { income, bracket: position })
     }
   }
 

@@ -50,6 +50,8 @@ test "a census that breaks a limit can't be read" {
     `{"name":"A","people":0,"from":1,"to":1}`,
     `{"name":"A","people":1,"from":2,"to":1}`,
     `{"name":"A","people":1,"from":-1,"to":1}`,
+    `{"name":"A","people":1,"from":2,"to":4,"mean":1}`,
+    `{"name":"A","people":1,"from":2,"to":4,"mean":5}`,
     `{"name":"A","people":100000,"from":1,"to":1},{"name":"B","people":1,"from":1,"to":1}`,
   )
   expect json.try_decode<Census>(`{"name":"T","brackets":[` + brackets + "]}") is none
@@ -58,4 +60,27 @@ test "a census that breaks a limit can't be read" {
 test "a census that keeps the limits can be read" {
   text = `{"name":"T","brackets":[{"name":"A","people":100000,"from":1,"to":1}]}`
   expect json.try_decode<Census>(text) is not none
+}
+
+test "a town from before brackets had means marches as it did, and is written the same" {
+  text = `{"name":"Old","brackets":[{"name":"A","people":7,"from":1,"to":1002},`
+    + `{"name":"B","people":2,"from":500,"to":500},`
+    + `{"name":"C","people":3,"from":0,"to":100000000000}]}`
+  town = Town(json.decode<Census>(text))
+  expect town.parade.incomes
+    == [72, 215, 358, 500, 500, 501, 645, 788, 931, 16_666_666_666, 50_000_000_000, 83_333_333_334]
+  expect json.encode(town.census) == text
+}
+
+fn four_around(mean: Income?) -> List<Income> {
+  town_of([Bracket { name: "Four", people: 4, from: 0, to: 10_000, mean }]).parade.incomes
+}
+
+test "people are spread over the widest part of the range that's centered on the mean" {
+  expect four_around(2000) == [500, 1500, 2500, 3500]
+  expect four_around(9000) == [8250, 8750, 9250, 9750]
+  expect four_around(5000) == [1250, 3750, 6250, 8750]
+  expect four_around(none) == [1250, 3750, 6250, 8750]
+  expect four_around(10_000) == [10_000, 10_000, 10_000, 10_000]
+  expect four_around(0) == [0, 0, 0, 0]
 }

@@ -5,7 +5,15 @@ import ./census { Bracket, Census, HeadCount, Name, max_brackets, max_name_lengt
 import ./parade { Income, cents_per_dollar, max_income, max_people }
 import ./words { money }
 
-pub data Row { id: Int, name: Text = "", people: Text = "", from: Text = "", to: Text = "" }
+pub data Row {
+  id: Int,
+  name: Text = "",
+  people: Text = "",
+  from: Text = "",
+  to: Text = "",
+  mean: Text = "",
+}
+
 pub Row is fields.Fields
 
 pub table Field | label: Str       | hint: Str {
@@ -13,6 +21,7 @@ pub table Field | label: Str       | hint: Str {
   people        | "People"         | "How many"
   from          | "Lowest income"  | "In dollars"
   to            | "Highest income" | "The same"
+  mean          | "Mean income"    | "If known"
 }
 
 // `source` is the town that it was filled in from, unless it was started from nothing.
@@ -27,6 +36,7 @@ pub fn Row.text(self, field: Field) -> edit Text {
     :people => @people
     :from => @from
     :to => @to
+    :mean => @mean
   }
 }
 
@@ -35,7 +45,8 @@ pub fn Draft.of(town: Census) -> Draft {
   for id, bracket in town.brackets {
     to = if bracket.to == bracket.from { "" } else { money(bracket.to) }
     people = bracket.people.with_commas()
-    rows.push(Row { id, name: bracket.name, people, from: money(bracket.from), to })
+    mean = bracket.mean.map(cents => money(cents)) else ""
+    rows.push(Row { id, name: bracket.name, people, from: money(bracket.from), to, mean })
   }
 
   Draft { name: town.name, rows, source: town }
@@ -105,13 +116,24 @@ fn Row.to_bracket(self, number: Int) -> Bracket {
   people = HeadCount.of(count) else fail @problem(number, :people, too_many)
 
   from = read_money(@from) else fail @problem(number, :from, "The lowest income {not_money}")
-  if @to.is_blank() { return Bracket { name, people, from, to: from } }
-  to = read_money(@to) else fail @problem(number, :to, "The highest income {not_money}")
+  to = @sum_if_filled(number, :to) else from
   if to < from {
     fail @problem(number, :to, "The highest income is below the lowest.")
   }
 
-  Bracket { name, people, from, to }
+  mean = @sum_if_filled(number, :mean)
+  if mean is some(cents) and not (from <= cents <= to) {
+    fail @problem(number, :mean, "The mean income must be from {money(from)} to {money(to)}.")
+  }
+
+  Bracket { name, people, from, to, mean }
+}
+
+fn Row.sum_if_filled(self, number: Int, field: Field) -> Income? {
+  if @text(field).is_blank() { return none }
+  cents = read_money(@text(field))
+    else fail @problem(number, field, "The {field.label.lower_ascii()} {not_money}")
+  cents
 }
 
 fn Row.problem(self, number: Int, field: Field, message: Str) -> Problem {

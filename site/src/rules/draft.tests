@@ -46,3 +46,14 @@ test "each mistake is named" {
 }
 
 test "nothing that's typed can cause a panic" (rows: List<Row>) { _ = complaint(rows) }
+
+test "a mean has to be a sum inside the range" {
+  row = Row { id: 0, people: "4", from: "5", to: "100" }
+  expect complaint([Row { ..row, mean: each("5", "100") }]) == ""
+  expect complaint([Row { ..row, mean: each("4.99", "100.01") }])
+    == "Row 1: The mean income must be from $5 to $100."
+  expect complaint([Row { ..row, to: "", mean: "6" }])
+    == "Row 1: The mean income must be from $5 to $5."
+  expect complaint([Row { ..row, mean: "9k" }]).starts_with("Row 1: The mean income must be a sum")
+  expect complaint([row, Row { id: 1, mean: "9" }]).starts_with("Row 2: People must be")
+}

@@ -21,7 +21,7 @@ pub view BracketFields(edit typed: Draft, faulty: (Int, Field)?, on.remove: Int)
     event.prevent_default()
     if not @typed.paste(cells, position, field) {
       toasts.show(
-        "Those cells don't fit from there. The table has four columns, and up to {max_brackets} rows.",
+        "Those cells don't fit from there. The table has five columns, and up to {max_brackets} rows.",
         kind: :warning,
       )
     }

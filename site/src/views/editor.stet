@@ -94,8 +94,9 @@ pub view Editor(town: Census, on.close) {
         "Town name" <input id="town-name" placeholder="Our town" value={edit @typed.name}/>
       </label>
       <p class="muted">
-        "A bracket's people are spread evenly between its lowest and highest income. Leave the "
-        "highest blank if they all earn the same. You can paste cells from a spreadsheet."
+        "A bracket's people are spread evenly between its lowest and highest income, or around its "
+        "mean if it has one. Leave the highest blank if they all earn the same. You can paste cells "
+        "from a spreadsheet."
       </p>
       <BracketFields typed={edit @typed} faulty={@problem?.cell} on.remove={remove_row(value)}/>
       <div class="row">

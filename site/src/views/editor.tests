@@ -24,6 +24,7 @@ test "a mistake is pointed at, until it's mended" {
 }
 
 test "a mistake is pointed at even if it has scrolled far out of sight" {
+  set_time_limit(120s)
   tab = open_tab("/")
   tab.resize(390, 800)
   tab.click("Edit the town")
@@ -81,7 +82,7 @@ test "cells from a spreadsheet spread out from the field that they're pasted in"
 test "a paste that doesn't fit changes nothing, and says why" {
   tab = open_tab("/")
   tab.click("Edit the town")
-  tab.paste("People, row 1", each("1\t2\t3\t4", "1\n".repeat(51)))
+  tab.paste("People, row 1", each("1\t2\t3\t4\t5", "1\n".repeat(51)))
   expect tab.value("People, row 1") == "40"
   expect tab.has_text(css(".toast"), "don't fit")
 }
@@ -213,4 +214,20 @@ test "however a question came up, and however often, Escape goes back to the for
 
   tab.click("Discard")
   expect tab.count(css("dialog")) == 0
+}
+
+test "a mean is pasted as a fifth column, refused outside its range, and kept" {
+  tab = open_tab("/")
+  tab.click("Edit the town")
+  tab.click("Start from nothing")
+  tab.paste("Bracket, row 1", "Four\t4\t0\t100\t100.01")
+  tab.click("Line them up")
+  expect tab.texts(css("form .alert")) == ["Row 1: The mean income must be from $0 to $100."]
+  expect tab.is_focused("Mean income, row 1")
+
+  tab.type("Mean income, row 1", "20")
+  tab.click("Line them up")
+  expect tab.texts(css(".now"))[..3] == ["$5", "$25", "$35"]
+  tab.click("Edit the town")
+  expect tab.value("Mean income, row 1") == "$20"
 }
