@@ -1,6 +1,6 @@
 // A town as a teacher describes it, and the parade that its residents make.
 import json { Json }
-import ./parade { Income, Parade, max_people }
+import ./parade { Income, Parade, max_income, max_people }
 import ./spread
 
 pub const max_brackets = 50
@@ -9,8 +9,15 @@ pub const max_name_length = 40
 pub type HeadCount = Int where 1 <= it <= max_people
 pub type Name = Text where not it.is_blank() and it.char_count() <= max_name_length
 
-pub data Bracket { name: Name, people: HeadCount, from: Income, to: Income, mean: Income? = none }
-  where from <= (mean else from) <= to
+// With no `to`, it's open at the top.
+pub data Bracket { name: Name, people: HeadCount, from: Income, to: Income?, mean: Income? = none }
+  where if to is some(highest) {
+    from <= (mean else from) <= highest
+  } else {
+    mean is some(cents)
+      and 0 < from <= cents
+      and spread.pareto_peak(people, from, cents) <= F64(max_income)
+  }
 
 pub Bracket is Json
 
@@ -22,12 +29,18 @@ pub Census is Json
 
 fn Bracket.incomes(self) -> List<Income> {
   claim result.size == @people
-  claim every income in result { @from <= income <= @to }
+  claim every income in result { @from <= income <= (@to else max_income) }
   claim if @mean is some(mean) { result.sum() == @people * mean }
 
-  mean = @mean else return spread.evenly(@people, @from, @to)
-  reach = min(mean - @from, @to - mean)
-  spread.evenly(@people, mean - reach, mean + reach)
+  match (@to, @mean) {
+    (some(to), none) => spread.evenly(@people, @from, to)
+    (some(to), some(mean)) => {
+      reach = min(mean - @from, to - mean)
+      spread.evenly(@people, mean - reach, mean + reach)
+    }
+    (none, some(mean)) => spread.pareto(@people, @from, mean)
+    (none, none) => panic("an open bracket has a mean")
+  }
 }
 
 // `bracket` is a position in the census.
@@ -70,7 +83,8 @@ spec fn Census.lined_up(self, position: Int, current: Int, done: Int) -> Int {
 }
 
 spec fn Census.has_room_for(self, resident: Resident) -> Bool {
-  @brackets.get(resident.bracket) is some(bracket) and bracket.from <= resident.income <= bracket.to
+  @brackets.get(resident.bracket) is some(bracket)
+    and bracket.from <= resident.income <= (bracket.to else max_income)
 }
 
 // `bracket_at` has the position in the census of each walker's bracket.

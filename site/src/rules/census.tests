@@ -52,6 +52,10 @@ test "a census that breaks a limit can't be read" {
     `{"name":"A","people":1,"from":-1,"to":1}`,
     `{"name":"A","people":1,"from":2,"to":4,"mean":1}`,
     `{"name":"A","people":1,"from":2,"to":4,"mean":5}`,
+    `{"name":"A","people":1,"from":2}`,
+    `{"name":"A","people":1,"from":2,"mean":1}`,
+    `{"name":"A","people":1,"from":0,"mean":1}`,
+    `{"name":"A","people":100,"from":10000000000,"mean":20000000000}`,
     `{"name":"A","people":100000,"from":1,"to":1},{"name":"B","people":1,"from":1,"to":1}`,
   )
   expect json.try_decode<Census>(`{"name":"T","brackets":[` + brackets + "]}") is none

@@ -3,8 +3,13 @@ import fields
 import unicode
 import ./census { Bracket, Census, HeadCount, Name, max_brackets, max_name_length }
 import ./parade { Income, cents_per_dollar, max_income, max_people }
+import ./spread
 import ./words { money }
 
+// An open bracket has this for its highest income.
+pub const and_over = "and over"
+
+// `set_aside` is the highest income from before the row was opened, in case it's closed again.
 pub data Row {
   id: Int,
   name: Text = "",
@@ -12,6 +17,7 @@ pub data Row {
   from: Text = "",
   to: Text = "",
   mean: Text = "",
+  set_aside: Text = "",
 }
 
 pub Row is fields.Fields
@@ -40,10 +46,25 @@ pub fn Row.text(self, field: Field) -> edit Text {
   }
 }
 
+pub fn Row.is_open(self) -> Bool { unicode.trim(@to).equals_no_case_ascii(and_over) }
+
+pub fn Row.set_open(edit self, is_open: Bool) {
+  if is_open {
+    @set_aside = replace(edit @to, and_over)
+  } else {
+    @to = replace(edit @set_aside, "")
+  }
+}
+
 pub fn Draft.of(town: Census) -> Draft {
   var rows = List<Row>()
   for id, bracket in town.brackets {
-    to = if bracket.to == bracket.from { "" } else { money(bracket.to) }
+    to = if bracket.to == bracket.from {
+      ""
+    } else {
+      bracket.to.map(cents => money(cents)) else and_over
+    }
+
     people = bracket.people.with_commas()
     mean = bracket.mean.map(cents => money(cents)) else ""
     rows.push(Row { id, name: bracket.name, people, from: money(bracket.from), to, mean })
@@ -103,6 +124,8 @@ const too_long = "can have up to {max_name_length} characters."
 const too_many =
   "A town holds up to {max_people.with_commas()}, so divide every head count by the same number."
 
+const too_rich = "and nobody can have more than {money(max_income)}."
+
 const not_money = "must be a sum from $0 to {money(max_income)}, such as 25,000."
 
 fn Row.to_bracket(self, number: Int) -> Bracket {
@@ -116,6 +139,10 @@ fn Row.to_bracket(self, number: Int) -> Bracket {
   people = HeadCount.of(count) else fail @problem(number, :people, too_many)
 
   from = read_money(@from) else fail @problem(number, :from, "The lowest income {not_money}")
+  if @is_open() {
+    return Bracket { name, people, from, to: none, mean: @open_mean(number, people, from) }
+  }
+
   to = @sum_if_filled(number, :to) else from
   if to < from {
     fail @problem(number, :to, "The highest income is below the lowest.")
@@ -127,6 +154,29 @@ fn Row.to_bracket(self, number: Int) -> Bracket {
   }
 
   Bracket { name, people, from, to, mean }
+}
+
+fn Row.open_mean(self, number: Int, people: HeadCount, from: Income) -> Income {
+  if from == 0 {
+    fail @problem(number, :from, "An open bracket needs a lowest income above $0.")
+  }
+
+  mean = @sum_if_filled(number, :mean)
+    else fail @problem(number, :mean, "An open bracket needs a mean income.")
+  if mean < from {
+    fail @problem(number, :mean, "The mean income is below the lowest.")
+  }
+
+  richest = spread.pareto_peak(people, from, mean)
+  if richest > F64(max_income) {
+    fail @problem(
+      number,
+      :mean,
+      "The richest would have {words.nearest_money(richest)}, {too_rich}",
+    )
+  }
+
+  mean
 }
 
 fn Row.sum_if_filled(self, number: Int, field: Field) -> Income? {

@@ -57,3 +57,37 @@ test "a mean has to be a sum inside the range" {
   expect complaint([Row { ..row, mean: "9k" }]).starts_with("Row 1: The mean income must be a sum")
   expect complaint([row, Row { id: 1, mean: "9" }]).starts_with("Row 2: People must be")
 }
+
+test "an open bracket needs a mean, a lowest income above $0, and room for its richest" {
+  row = Row { id: 0, people: "16", from: "100,000,000", to: " And Over", mean: "200,000,000" }
+
+  // With 25, the richest has exactly $1 billion.
+  expect complaint([Row { ..row, people: each("16", "25") }]) == ""
+  expect complaint([Row { ..row, people: "26" }]).starts_with("Row 1: The richest would have")
+  expect complaint([Row { ..row, people: "100" }])
+    == "Row 1: The richest would have $2,000,000,000, and nobody can have more than $1,000,000,000."
+  expect complaint([Row { ..row, from: "0" }])
+    == "Row 1: An open bracket needs a lowest income above $0."
+  expect complaint([Row { ..row, mean: "" }]) == "Row 1: An open bracket needs a mean income."
+  expect complaint([Row { ..row, mean: "99,999,999.99" }])
+    == "Row 1: The mean income is below the lowest."
+}
+
+test "any row of sums is refused, or makes a town that opens and saves unchanged" (
+  people: HeadCount,
+  from: Income,
+  to: Income?,
+  mean: Income?,
+) {
+  row = Row {
+    id: 0,
+    people: "{people}",
+    from: money(from),
+    to: to.map(cents => money(cents)) else and_over,
+    mean: mean.map(cents => money(cents)) else "",
+  }
+
+  town = Draft { name: "Test", rows: [row] }.to_census() catch _ { return }
+  expect town.brackets == [Bracket { name: "Bracket 1", people, from, to, mean }]
+  expect Draft.of(town).to_census() == town
+}

@@ -1,6 +1,6 @@
 // The ways in which a bracket's income is spread among its people.
 import ./census { HeadCount }
-import ./parade { Income }
+import ./parade { Income, max_income }
 
 pub fn evenly(people: HeadCount, from: Income, to: Income) -> List<Income> {
   require from <= to
@@ -23,4 +23,36 @@ fn middle_of_slice(people: HeadCount, from: Income, to: Income, rank: Int) -> In
   from_end = min(rank, people - 1 - rank)
   inset = (to - from) * (2 * from_end + 1) / (2 * people)
   if from_end == rank { from + inset } else { to - inset }
+}
+
+// A Pareto tail, richest first. The richest fraction p of the people hold p ^ (from / mean) of the
+// income.
+pub fn pareto(people: HeadCount, from: Income, mean: Income) -> List<Income> {
+  require 0 < from <= mean
+  claim result.size == people
+  claim every income in result { from <= income }
+  claim result.sum() == people * mean
+
+  total = people * mean
+  var incomes = List<Income>(), given = 0
+  for count in 1..=people {
+    share = (F64(count) / F64(people)).pow(F64(from) / F64(mean))
+    held = (F64(total) * share).round()
+
+    // A power can be a few cents out in so large a sum, which mustn't take this person out of the
+    // range, or leave the rest with more or less than fits in it.
+    rest = people - count
+    least = max(given + from, total - rest * max_income)
+    most = min(given + max_income, total - rest * from)
+    income = held.to_int_clamped(least, most) - given
+    incomes.push(income)
+    given += income
+  }
+
+  incomes
+}
+
+// What that rule gives the richest, to the nearest cent, even if it's more than anyone may have.
+pub fn pareto_peak(people: HeadCount, from: Income, mean: Income) -> F64 {
+  (F64(mean) * F64(people).pow(F64(mean - from) / F64(mean))).round()
 }
