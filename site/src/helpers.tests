@@ -77,3 +77,11 @@ pub fn enter_town(tab: BrowserTab, name: Str, brackets: [(Str, Str, Str)]) {
 pub fn enter_eight(tab: BrowserTab) {
   enter_town(tab, "Eight", [("6", "0", ""), ("2", "400.03", "")])
 }
+
+// What's in each of the editor's rows, with " | " between the fields.
+pub fn editor_rows(tab: BrowserTab) -> List<Text> {
+  labels = ["Bracket", "People", "Lowest income", "Highest income", "Mean income"]
+  List.filled_by(tab.count(css("input[aria-label^=Bracket]")), position => {
+    labels.map(label => tab.value("{label}, row {position + 1}")).join(" | ")
+  })
+}

@@ -4,7 +4,7 @@ import extra/data_table
 import extra/data_table/clipboard_text
 import widgets/toasts
 import ../rules/census { max_brackets }
-import ../rules/draft { Draft, Field, Row }
+import ../rules/draft { Draft, Field, Row, and_over }
 
 // Every row is drawn, so that any of them can be given the focus.
 const one_page = data_table.Query { page_size: max_brackets }
@@ -36,17 +36,31 @@ pub view BracketFields(edit typed: Draft, faulty: (Int, Field)?, on.remove: Int)
     view cell(row, column) {
       position = @typed.rows.find_where(other => other.id == row.id) else return
       if Field.from_name(column) is some(field) {
-        <input
-          id="cell-{row.id}-{field.name}"
-          aria-label="{field.label}, row {position + 1}"
-          aria-invalid={faulty == some((row.id, field))}
-          inputmode={if field == :name { "text" } else { "decimal" }}
-          autocomplete="off"
-          placeholder={field.hint}
-          value={row.text(field)}
-          on.input={@typed.rows[position].text(field) = value}
-          on.paste={paste(event, position, field)}
-        />
+        <div class="field {field.name}">
+          <input
+            id="cell-{row.id}-{field.name}"
+            aria-label="{field.label}, row {position + 1}"
+            aria-invalid={faulty == some((row.id, field))}
+            inputmode={if field == :name { "text" } else { "decimal" }}
+            autocomplete="off"
+            placeholder={if field == :mean and row.is_open() { "Needed" } else { field.hint }}
+            value={row.text(field)}
+            on.input={@typed.rows[position].text(field) = value}
+            on.paste={paste(event, position, field)}
+          />
+          // A phone's keypad for sums has no letters to type that with.
+          if field == :to {
+            <label>
+              <input
+                type="checkbox"
+                aria-label="And over, row {position + 1}"
+                checked={row.is_open()}
+                on.change={@typed.rows[position].set_open(checked)}
+              />
+              {and_over}
+            </label>
+          }
+        </div>
       } else {
         <button
           type="button"

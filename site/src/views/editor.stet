@@ -95,8 +95,8 @@ pub view Editor(town: Census, on.close) {
       </label>
       <p class="muted">
         "A bracket's people are spread evenly between its lowest and highest income, or around its "
-        "mean if it has one. Leave the highest blank if they all earn the same. You can paste cells "
-        "from a spreadsheet."
+        "mean if it has one. Leave the highest blank if they all earn the same. An “and over” "
+        "bracket needs a mean. You can paste cells from a spreadsheet."
       </p>
       <BracketFields typed={edit @typed} faulty={@problem?.cell} on.remove={remove_row(value)}/>
       <div class="row">

@@ -1,4 +1,4 @@
-import test_tabs { BrowserTab, css, open_tab }
+import test_tabs { BrowserTab, css, open_blank_tab, open_tab }
 import ../helpers { enter_town }
 
 with test_tabs
@@ -230,4 +230,38 @@ test "a mean is pasted as a fifth column, refused outside its range, and kept" {
   expect tab.texts(css(".now"))[..3] == ["$5", "$25", "$35"]
   tab.click("Edit the town")
   expect tab.value("Mean income, row 1") == "$20"
+}
+
+test "a row that's opened and closed again has its highest income back" {
+  tab = open_tab("/")
+  tab.click("Edit the town")
+  tab.click("And over, row 1")
+  expect tab.value("Highest income, row 1") == "and over"
+  tab.click("And over, row 1")
+  expect tab.value("Highest income, row 1") == "$14,000"
+  tab.click("Cancel")
+  expect tab.count(css("dialog")) == 0
+}
+
+test "a highest income that's pasted over an open row closes it" {
+  tab = open_tab("/")
+  tab.click("Edit the town")
+  tab.click("And over, row 1")
+  tab.paste("Lowest income, row 1", "5\t9\n9\tand over")
+  expect not tab.is_checked("And over, row 1") and tab.is_checked("And over, row 2")
+}
+
+test "on a phone, a bracket is opened by a tap, and given a mean" {
+  set_time_limit(120s)
+  tab = open_blank_tab()
+  tab.add_touch_screen()
+  tab.resize(360, 740)
+  tab.visit("/")
+  tab.tap("Edit the town")
+  tab.tap("And over, row 1")
+  tab.tap("Mean income, row 1")
+  tab.type("Mean income, row 1", "8000")
+  expect not tab.overflows_horizontally(css("dialog, .fields"))
+  tab.tap("Line them up")
+  expect tab.has_text(css(".estimates"), "“Odd-jobbers”")
 }

@@ -1,5 +1,5 @@
 .figures { display: grid; grid-template-columns: minmax(0, 1fr); gap: 1rem; padding: 1rem 1.15rem }
-h2 { overflow-wrap: anywhere }
+h2, .estimates { overflow-wrap: anywhere }
 
 .measures { display: grid; grid-template-columns: repeat(auto-fit, minmax(9.5rem, 1fr)); gap: 1rem }
 .measures div { display: block }

@@ -37,7 +37,20 @@ pub view Figures() {
       for measure in Measure.all { <Figure measure={measure}/> }
     </dl>
     <Brackets/>
+    <Estimates/>
   </section>
+}
+
+view Estimates() {
+  open = lesson.town.census.brackets.filter(bracket => bracket.to is none)
+  names = open.map(bracket => "“{bracket.name}”").join(", ")
+
+  if not open.is_empty() {
+    <p class="estimates muted">
+      "The incomes in {names} are estimated from {if open.size == 1 { "the" } else { "each" }} "
+      "bracket's mean, since it's open at the top."
+    </p>
+  }
 }
 
 view Figure(measure: Measure) {

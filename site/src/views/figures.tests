@@ -1,4 +1,5 @@
-import test_tabs { css, open_tab }
+import test_tabs { BrowserTab, css, open_tab }
+import ../helpers { editor_rows }
 
 with test_tabs
 
@@ -30,4 +31,34 @@ test "the table's headings are clear of its edges" {
   box = tab.bounding_box(css(".figures table"))
   (first, last) = (tab.bounding_box("Bracket"), tab.bounding_box("Share after"))
   expect first.x > box.x + 4.0 and last.x + last.width < box.x + box.width - 4.0
+}
+
+fn expect_the_open_town(tab: BrowserTab) {
+  expect tab.texts(css(".verdict strong")) == ["36:00"]
+  expect tab.texts(css(".accounts div"))[1] == "Total after $920,000.00"
+  expect tab.texts(css(".now"))[..3] == ["$20,000", "$20,000", "$400,000"]
+  expect tab.texts(css(".estimates"))
+    == ["The incomes in “Few” are estimated from the bracket's mean, since it's open at the top."]
+  tab.click("Edit the town")
+  expect editor_rows(tab)
+    == ["Many | 6 | $20,000 |  | ", "Few | 4 | $100,000 | and over | $200,000"]
+  expect tab.is_checked("And over, row 2") and not tab.is_checked("And over, row 1")
+}
+
+test "an open bracket's incomes are called estimates, on a new visit and by a link too" {
+  set_time_limit(120s)
+  tab = open_tab("/")
+  tab.click("Edit the town")
+  tab.click("Start from nothing")
+  tab.paste("Bracket, row 1", "Many\t6\t20,000\nFew\t4\t100,000\t\t200,000")
+  tab.click("And over, row 2")
+  tab.click("Line them up")
+  expect_the_open_town(tab)
+  expect_the_open_town(open_tab(tab.address(), browser: "student"))
+
+  later = open_tab("/")
+  expect later.texts(css(".verdict strong")) == ["51:27"]
+  expect not later.has_text(css("main"), "estimate")
+  later.type("Town", "Our town (saved)")
+  expect_the_open_town(later)
 }

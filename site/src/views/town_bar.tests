@@ -1,3 +1,4 @@
+import json
 import test_tabs { css, open_tab, wait }
 import ../helpers { enter_town }
 
@@ -79,4 +80,13 @@ test "however a town came to be on show, its copied link opens it without a warn
     expect student.texts(css(".figures")) == tab.texts(css(".figures"))
     expect student.count(css(".alert")) == 0
   }
+}
+
+test "a link is broken if its open bracket starts at $0, or would pass $1 billion" {
+  (people, from, is_broken) =
+    each((16, 10_000_000_000, false), (100, 10_000_000_000, true), (16, 0, true))
+  bracket = json.fill(`{"name":"Top","people":?,"from":?,"mean":20000000000}`, people, from)
+  tab = open_tab(`/#{"name":"Tall","brackets":[` + bracket + "]}")
+  expect tab.has_text(css("main"), "The town in this link couldn't be read") == is_broken
+  expect tab.texts(css(".now"))[2] == if is_broken { "$5,400,000" } else { "$800,000,000" }
 }
