@@ -196,7 +196,7 @@ fn read_name(typed: Str, if_blank: Str) -> Name? {
 }
 
 // Commas may only come between thousands, since "12,50" may well mean twelve and a half.
-fn read_whole(typed: Str) -> Int? {
+pub fn read_whole(typed: Str) -> Int? {
   groups = unicode.trim(typed).split(',').list()
   if groups.size > 1 and not (1 <= groups[0].size <= 3 and groups[1..].all(it => it.size == 3)) {
     return none
@@ -205,7 +205,7 @@ fn read_whole(typed: Str) -> Int? {
   groups.join("").parse_digits(10)
 }
 
-fn read_money(typed: Str) -> Income? {
+pub fn read_money(typed: Str) -> Income? {
   text = unicode.trim(typed)
   (whole, fraction) = (text.strip_prefix("$") else text).cut('.')
   decimals = fraction else ""
