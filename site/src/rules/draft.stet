@@ -36,6 +36,17 @@ pub data Draft { name: Text, rows: List<Row>, source: Census? = none }
 // `cell` is the id of the row to mend, and its field.
 pub data Problem { message: Text, cell: (Int, Field)? = none }
 
+pub fn Row.of(id: Int, name: Str, people: Int, from: Income, to: Income?, mean: Income?) -> Row {
+  Row {
+    id,
+    name,
+    people: people.with_commas(),
+    from: money(from),
+    to: if to == from { "" } else { to.map(cents => money(cents)) else and_over },
+    mean: mean.map(cents => money(cents)) else "",
+  }
+}
+
 pub fn Row.text(self, field: Field) -> edit Text {
   match field {
     :name => @name
@@ -59,15 +70,7 @@ pub fn Row.set_open(edit self, is_open: Bool) {
 pub fn Draft.of(town: Census) -> Draft {
   var rows = List<Row>()
   for id, bracket in town.brackets {
-    to = if bracket.to == bracket.from {
-      ""
-    } else {
-      bracket.to.map(cents => money(cents)) else and_over
-    }
-
-    people = bracket.people.with_commas()
-    mean = bracket.mean.map(cents => money(cents)) else ""
-    rows.push(Row { id, name: bracket.name, people, from: money(bracket.from), to, mean })
+    rows.push(Row.of(id, bracket.name, bracket.people, bracket.from, bracket.to, bracket.mean))
   }
 
   Draft { name: town.name, rows, source: town }
