@@ -129,7 +129,7 @@ const too_many =
 
 const too_rich = "and nobody can have more than {money(max_income)}."
 
-const not_money = "must be a sum from $0 to {money(max_income)}, such as 25,000."
+pub const not_money = "must be a sum from $0 to {money(max_income)}, such as 25,000."
 
 fn Row.to_bracket(self, number: Int) -> Bracket {
   name =

@@ -1,23 +1,31 @@
 // Turns a published table into the editor's rows, and says what it did to get them.
 import ./census { HeadCount, max_brackets }
-import ./draft { Problem, Row }
-import ./parade { max_people }
-import ./published { Entry, Percent, Table, problem_at }
+import ./draft { Problem, Row, not_money, read_money }
+import ./parade { Income, max_income, max_people }
+import ./published { Aside, Entry, Percent, Table, problem_at }
 import ./scaling { scaled_people }
+import ./spread
+import ./words { money }
 
-pub data Pasted { text: Text = "" }
+pub data Pasted { text: Text = "", town_mean: Text = "" }
 
 pub data Filling { rows: List<Row>, notes: List<Text> }
 
 // A bracket that has walkers.
 data Group { entry: Entry, people: HeadCount }
 
+// One that was typed has no line.
+data TownMean { cents: Income, line: Int? }
+
 // Fails with the first problem.
 pub fn Pasted.to_rows(self) -> Filling {
   found = Table.read(@text)
   var notes = List<Text>()
-  groups = gather(found.entries, edit notes)
-  list_names(edit notes, "Passed over", found.asides.map(aside => aside.name))
+  var groups = gather(found.entries, edit notes)
+
+  passed_over = found.asides.filter(aside => aside.means.is_empty() or @has_typed_mean())
+  list_names(edit notes, "Passed over", passed_over.map(aside => aside.name))
+  use_town_mean(edit groups, @town_means(found.asides), edit notes)
 
   var rows = List<Row>()
   for id, group in groups {
@@ -26,6 +34,63 @@ pub fn Pasted.to_rows(self) -> Filling {
   }
 
   Filling { rows, notes }
+}
+
+fn Pasted.has_typed_mean(self) -> Bool { not @town_mean.is_blank() }
+
+fn Pasted.town_means(self, asides: [Aside]) -> List<TownMean> {
+  if not @has_typed_mean() {
+    return asides.flat_map(aside => aside.means.map(cents => TownMean { cents, line: aside.line }))
+  }
+
+  cents = read_money(@town_mean) else fail Problem { message: "The town's mean {not_money}" }
+  [TownMean { cents, line: none }]
+}
+
+fn use_town_mean(edit groups: List<Group>, means: [TownMean], edit notes: List<Text>) {
+  given = means.first() else return
+  lacking = groups.count(group => group.total() is none)
+  if lacking != 1 {
+    reason = if lacking == 0 { "no open bracket lacks" } else { "{lacking} open brackets lack" }
+    return notes.push("The town's mean wasn't used, since {reason} a mean.")
+  }
+
+  for other in means {
+    if other.cents != given.cents and other.line is some(line) {
+      fail problem_at(line, "That's a second mean for the town. Type the one to use.")
+    }
+  }
+
+  held = groups.filter_map(group => group.total()).sum()
+  wanted = groups.sum(group => group.people) * given.cents
+  purpose = "To bring the town's mean to {money(given.cents)}"
+  for edit group in groups {
+    if group.total() is not none { continue }
+    mean = scaling.missing_mean(group.people, held, wanted)
+    if misfit(group.entry, mean) is some(reason) {
+      fail problem_at(
+        group.entry.line,
+        "{purpose}, “{group.entry.name}” would need a mean {reason}.",
+      )
+    }
+
+    group.entry.mean = mean
+    notes.push("{purpose}, the mean of “{group.entry.name}” was worked out as {money(mean)}.")
+  }
+}
+
+// Why an open bracket can't have this mean, if it can't.
+fn misfit(entry: Entry, mean: Int) -> Text? {
+  if mean < 0 { return "of less than $0, which is below its lowest income" }
+  if mean < entry.from { return "of {money(mean)}, which is below its lowest income" }
+  if mean > max_income { return "of {money(mean)}, which is over {money(max_income)}" }
+  none
+}
+
+// What its walkers will have between them. That isn't known if it's open and lacks a mean.
+fn Group.total(self) -> Int? {
+  if @entry.mean is some(mean) { return @people * mean }
+  spread.even_total(@people, @entry.from, try @entry.to)
 }
 
 fn gather(entries: [Entry], edit notes: List<Text>) -> List<Group> {

@@ -1,12 +1,15 @@
+import ./census { Town }
+import ./draft { Draft }
+
 // A table is written here with " | " for a tab, and " / " for a new line.
-fn fill(written: Str) -> Filling {
-  Pasted { text: written.replace(" | ", "\t").replace(" / ", "\n") }.to_rows()
+fn fill(written: Str, town_mean: Str = "") -> Filling {
+  Pasted { text: written.replace(" | ", "\t").replace(" / ", "\n"), town_mean }.to_rows()
 }
 
 fn people(written: Str) -> List<Text> { fill(written).rows.map(row => row.people) }
 
-fn complaint(written: Str) -> Text {
-  _ = fill(written) catch problem { return problem.message }
+fn complaint(written: Str, town_mean: Str = "") -> Text {
+  _ = fill(written, town_mean: town_mean) catch problem { return problem.message }
   ""
 }
 
@@ -56,4 +59,76 @@ test "only brackets with walkers count toward the limit" {
   fifty = "Under $10 | 1 / ".repeat(50)
   expect people(fifty + "$10+ | 0").size == 50
   expect complaint(fifty + "$10+ | 1") == "That's 51 brackets. A town can have up to 50."
+}
+
+const two_rows = "Under $40,000 | 6 / $100,000+ | 4"
+
+test "the town's mean is the one that's typed, or else the one on a Mean line" {
+  expect fill(two_rows).rows[1].mean == ""
+  expect fill("{two_rows} / Median | 92,000 / Mean | (X)").rows[1].mean == ""
+  expect fill("mean income | 100,000 / {two_rows}").rows[1].mean == "$220,000"
+
+  both = fill("{two_rows} / Mean | 100,000", town_mean: "$92,000")
+  expect both.rows.map(row => row.mean) == ["", "$200,000"]
+  expect both.notes[1..] == [
+    "Passed over: “Mean”.",
+    "To bring the town's mean to $92,000, the mean of “$100,000+” was worked out as $200,000.",
+  ]
+}
+
+test "a town's mean that's unclear refuses the table" {
+  expect complaint(two_rows, town_mean: "92k").starts_with("The town's mean must be a sum")
+  twice = "{two_rows} / Mean income | 92,000 / Mean earnings | 95,000"
+  expect complaint(twice) == "Line 4: That's a second mean for the town. Type the one to use."
+  expect complaint(twice, town_mean: "92,000") == ""
+}
+
+test "a table is refused if its open bracket can't have the mean that it would need" {
+  expect complaint(two_rows, town_mean: "$50,000")
+    == "Line 2: To bring the town's mean to $50,000, “$100,000+” would need a mean of $95,000, "
+      + "which is below its lowest income."
+  expect fill(two_rows, town_mean: "52,000").rows[1].mean == "$100,000"
+  expect complaint(two_rows, town_mean: "0").contains("less than $0")
+  expect complaint(two_rows, town_mean: "1,000,000,000").contains("is over $1,000,000,000")
+}
+
+test "the town's mean isn't used unless just one open bracket with walkers lacks a mean" {
+  (written, reason) = each(
+    ("Under $10 | 5", "no open bracket lacks"),
+    ("Under $10 | 5 / $10+ | 5 | 20", "no open bracket lacks"),
+    ("Under $10 | 5 / $10+ | 0", "no open bracket lacks"),
+    ("$5+ | 5 / $10+ | 5", "2 open brackets lack"),
+  )
+  filled = fill(written, town_mean: "30")
+  expect filled.rows == fill(written).rows
+  expect filled.notes.last() == "The town's mean wasn't used, since {reason} a mean."
+}
+
+test "half a cent goes up, and less goes down" {
+  expect fill("$0 to $0 | 1 / $1+ | 2", town_mean: "1.01").rows[1].mean == "$1.52"
+  expect fill("$0 to $0 | 1 / $1+ | 3", town_mean: "1").rows[1].mean == "$1.33"
+}
+
+test "once they're lined up, no other cent would bring the walkers nearer the town's mean" (
+  crowds: (u8, u8, u8),
+  to: u16,
+  extra: u16,
+) {
+  (plain, centered, open) = (Int(crowds.0), Int(crowds.1), Int(crowds.2) + 1)
+  town_mean = 100_000 + Int(extra)
+  written =
+    "Under {money(to)} | {plain} / $1 to $9 | {centered} | 2.07 / $5+ | 3 | 7 / $9+ | {open}"
+  rows = fill(written, town_mean: money(town_mean)).rows
+  parade = Town(Draft { name: "Test", rows }.to_census()).parade
+  expect -open < 2 * (parade.total() - town_mean * parade.people()) <= open
+}
+
+type Piece = Int where 0 <= it <= 5
+
+test "no mix of cells can cause a panic" (lines: List<(Piece, Piece, Piece)>, noise: Text) {
+  ranges = ["$0+", "$1+", "$1,000,000,000+", "Under $1,000,000,000", "Mean", noise[..]]
+  counts = ["0", "1", "99,999", "1,000,000,000", "9000000000000000000", "100%"]
+  means = ["", "", "", "0", "1", "1,000,000,000"]
+  written = lines.map(((a, b, c)) => "{ranges[a]} | {counts[b]} | {means[c]}").join(" / ")
+  _ = Town(Draft { name: "Test", rows: fill(written).rows }.to_census()) catch _ { return }
 }

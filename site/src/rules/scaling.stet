@@ -1,4 +1,5 @@
 // The arithmetic that turns a country into a town.
+import ./census { HeadCount }
 
 pub const scaled_people = 10_000
 
@@ -16,4 +17,12 @@ pub fn scale(weights: [Int]) -> List<Int> {
   shares = Walkers.units(scaled_people).split_by_weights(weights.reversed())
     else panic("someone is in the table")
   shares.map(share => share.units).reversed()
+}
+
+// The mean that these people need, to bring a total from `held` to `wanted`. It's to the nearest
+// cent, with halves going up, and may be below zero.
+pub fn missing_mean(people: HeadCount, held: Int, wanted: Int) -> Int {
+  claim -people < 2 * (held + people * result - wanted) <= people
+
+  (2 * (wanted - held) + people).floor_div(2 * people)
 }

@@ -6,10 +6,12 @@ pub fn evenly(people: HeadCount, from: Income, to: Income) -> List<Income> {
   require from <= to
   claim result.size == people
   claim every income in result { from <= income <= to }
-  claim result.sum() == people * (from + to) / 2
+  claim result.sum() == even_total(people, from, to)
 
   List.filled_by(people, rank => middle_of_slice(people, from, to, rank))
 }
+
+pub fn even_total(people: HeadCount, from: Income, to: Income) -> Int { people * (from + to) / 2 }
 
 // The range is cut into a slice for each person, who earns the middle of theirs. Both halves are
 // measured from their own end, so that their roundings cancel in the bracket's total.
