@@ -6,20 +6,28 @@ import widgets/dialog
 import widgets/toasts
 import ../rules/census { Census, max_brackets }
 import ../rules/draft { Draft, Problem }
+import ../rules/pasting { Filling, Pasted }
 import ../rules/towns
 import ../state/lesson
 import ../state/shelf
 import ./bracket_fields { BracketFields, focus_cell }
+import ./paste_table { PasteTable }
 
 const discard_question = "Discard your changes?"
 
 pub view Editor(town: Census, on.close) {
   var typed = Draft.of(town)
   var was_refused = false
+  var pasted = Pasted {}
+  var is_pasting = false
+
+  // What was done to the last table that filled the rows.
+  var notes: List<Text> = []
 
   // Nobody is told off for a form that they haven't finished.
   live problem = if @was_refused { problem_in(@typed) } else { none }
-  live has_changes = @typed != Draft.of(town) and @typed != Draft.blank()
+  live has_changes = (@typed != Draft.of(town) and @typed != Draft.blank()) or @pasted != Pasted {}
+  live has_changed_rows = @typed.rows != Draft.of(town).rows and @typed.rows != Draft.blank().rows
 
   task guard_changes {
     run while @has_changes
@@ -72,11 +80,18 @@ pub view Editor(town: Census, on.close) {
     }
   }
 
+  // If the rows can't be lined up yet, that's said at once.
+  fn fill(filling: Filling) {
+    (@typed.rows, @notes, @is_pasting) = (filling.rows, filling.notes, false)
+    @was_refused = problem_in(@typed) is not none
+  }
+
   action clear() {
     skip if running
 
     if @has_changes and not await may_discard() { return }
     (@typed, @was_refused) = (Draft.blank(), false)
+    (@pasted, @notes) = (Pasted {}, [])
     Window.focus("town-name")
   }
 
@@ -93,11 +108,16 @@ pub view Editor(town: Census, on.close) {
       <label>
         "Town name" <input id="town-name" placeholder="Our town" value={edit @typed.name}/>
       </label>
-      <p class="muted">
-        "A bracket's people are spread evenly between its lowest and highest income, or around its "
-        "mean if it has one. Leave the highest blank if they all earn the same. An “and over” "
-        "bracket needs a mean. You can paste cells from a spreadsheet."
-      </p>
+      if @notes.is_empty() {
+        <p class="muted">
+          "A bracket's people are spread evenly over its range, or around its mean. Leave the "
+          "highest blank if they all earn the same. You can paste cells from a spreadsheet."
+        </p>
+      } else {
+        <div class="notes" role="status">
+          for note in @notes { <p>{note}</p> }
+        </div>
+      }
       <BracketFields typed={edit @typed} faulty={@problem?.cell} on.remove={remove_row(value)}/>
       <div class="row">
         <button
@@ -107,6 +127,9 @@ pub view Editor(town: Census, on.close) {
           on.click={add_row()}
         >
           <Icon name={icons.plus}/>"Add a bracket"
+        </button>
+        <button type="button" on.click={@is_pasting = true}>
+          <Icon name={icons.clipboard_paste}/>"Paste a table"
         </button>
         <button type="button" class="ghost" on.click={clear()}>"Start from nothing"</button>
         if shelf.towns.has(town) {
@@ -120,6 +143,14 @@ pub view Editor(town: Census, on.close) {
       </footer>
     </form>
   </dialog.AlertDialog>
+  if @is_pasting {
+    <PasteTable
+      pasted={edit @pasted}
+      has_changed_rows={@has_changed_rows}
+      on.fill={fill(value)}
+      on.close={@is_pasting = false}
+    />
+  }
 }
 
 // After a few Escapes in a row, Chromium would cancel the editor along with its question, and the
@@ -135,7 +166,9 @@ fn take_over_escape() {
 action cancel_top_dialog() {
   queue if running
 
-  top = document.query_selector("dialog.confirm") else document.query_selector("dialog.editor")
+  top = document.query_selector("dialog.confirm")
+    else document.query_selector("dialog.paste-table")
+    else document.query_selector("dialog.editor")
   if top?.as<HTMLDialogElement>() is some(open) { await open.request_close() }
 }
 

@@ -139,7 +139,7 @@ test "whatever is done next, typing is kept or warned about, and nothing else is
 
     is_warned =
       tab.browser_messages().size > earlier or tab.count(css("dialog"), showing: "changes") > 0
-    is_kept = tab.screen().contains("Room 13") and tab.count(css("dialog")) < 2
+    is_kept = tab.screen().contains("Room 13") and tab.count(css("dialog.confirm[open]")) == 0
     expect (move, is_warned or is_kept) == (move, has_typed)
   }
 }

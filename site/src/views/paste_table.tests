@@ -1,0 +1,189 @@
+import test_tabs { BrowserTab, css, open_tab }
+import ../helpers { editor_rows, has_shadow, ink }
+
+with test_tabs
+
+// A table is written here with " | " for a tab, and " / " for a new line.
+fn tabbed(written: Str) -> Text { written.replace(" | ", "\t").replace(" / ", "\n") }
+
+fn open_editor() -> BrowserTab {
+  tab = open_tab("/")
+  tab.click("Edit the town")
+  tab
+}
+
+fn paste_table(tab: BrowserTab, written: Str, town_mean: Str = "") {
+  tab.click("Paste a table")
+  tab.type("Your table", tabbed(written))
+  tab.type("The town's mean income", town_mean)
+  tab.click("Use this table")
+}
+
+fn total_and_time(tab: BrowserTab) -> (Text, Text) {
+  (tab.texts(css(".accounts dd"))[1], tab.texts(css(".verdict strong"))[0])
+}
+
+const households = """
+  Household income in 2023 | Estimate
+  Total | 131,000,000
+  Less than $15,000 | 7.4%
+  $15,000 to $24,999 | 6.7%
+  $25,000 to $34,999 | 6.9%
+  $35,000 to $49,999 | 10.3%
+  $50,000 to $74,999 | 15.7%
+  $75,000 to $99,999 | 12.1%
+  $100,000 to $149,999 | 17.0%
+  $150,000 to $199,999 | 9.5%
+  $200,000 or more | 14.4%
+  Median income (dollars) | 81,000
+  Mean income (dollars) | 114,500
+  """
+
+test "a country's percents are marched, with a tail that's worked out from its mean" {
+  set_time_limit(120s)
+  tab = open_editor()
+  paste_table(tab, households)
+  expect tab.value("Town name") == "Millbrook"
+  expect editor_rows(tab) == [
+    "Less than $15,000 | 740 | $0 | $15,000 | ",
+    "$15,000 to $24,999 | 670 | $15,000 | $24,999 | ",
+    "$25,000 to $34,999 | 690 | $25,000 | $34,999 | ",
+    "$35,000 to $49,999 | 1,030 | $35,000 | $49,999 | ",
+    "$50,000 to $74,999 | 1,570 | $50,000 | $74,999 | ",
+    "$75,000 to $99,999 | 1,210 | $75,000 | $99,999 | ",
+    "$100,000 to $149,999 | 1,700 | $100,000 | $149,999 | ",
+    "$150,000 to $199,999 | 950 | $150,000 | $199,999 | ",
+    "$200,000 or more | 1,440 | $200,000 | and over | $332,520.08",
+  ]
+  expect tab.texts(css(".notes p")) == [
+    "Percents that total 100% were scaled to 10,000 walkers.",
+    "Passed over: “Household income in 2023”, “Total”, “Median income (dollars)”.",
+    "To bring the town's mean to $114,500, the mean of “$200,000 or more” was worked out as $332,520.08.",
+  ]
+
+  tab.click("Line them up")
+  expect total_and_time(tab) == ("$1,145,000,005.20", "38:25")
+  figures = tab.texts(css(".now"))
+  expect (figures[2], figures[4], figures[5]) == ("$6,032,928.49", "8.4%", "0.476")
+  expect has_shadow(tab, 6_032_928.0 / (1.9 * 114_500.0 + 1.03 * 6_032_928.0), ink)
+
+  tab.type("Flat tax", "30")
+  expect tab.texts(css(".setting"))[1] == "Equal dividend $34,350"
+  expect total_and_time(tab).0 == "$1,145,000,005.20"
+}
+
+test "millions of tax returns are scaled, and keep their own means" {
+  tab = open_editor()
+  paste_table(
+    tab,
+    "Size of income | Returns | Mean / $1 under $50,000 | 90,000,000 | 22,000 / "
+      + "$50,000 under $200,000 | 50,000,000 | 100,000 / "
+      + "$200,000 under $10,000,000 | 9,960,000 | 500,000 / $10,000,000 or more | 40,000 | $30,000,000",
+  )
+  expect tab.texts(css(".notes p"))
+    == ["The table's 150,000,000 were scaled to 10,000 walkers.", "Passed over: “Size of income”."]
+  expect [1, 2, 3, 4].map(row => tab.value("People, row {row}")) == ["6,000", "3,333", "664", "3"]
+  tab.click("Line them up")
+  expect total_and_time(tab) == ("$887,300,000.00", "43:44")
+}
+
+test "a bracket with nobody in it is named as left out" {
+  tab = open_editor()
+  paste_table(tab, "Under $20,000 | 12 / $20,000 to $39,999 | 0 / $40,000 to $60,000 | 8")
+  expect editor_rows(tab)
+    == ["Under $20,000 | 12 | $0 | $20,000 | ", "$40,000 to $60,000 | 8 | $40,000 | $60,000 | "]
+  expect tab.is_visible("Left out, with no walkers: “$20,000 to $39,999”.")
+  tab.click("Line them up")
+  expect total_and_time(tab) == ("$520,000.00", "36:00")
+}
+
+const two_rows = "Under $40,000 | 6 / $100,000+ | 4"
+
+test "with no town's mean, an open row isn't lined up until it's given one" {
+  tab = open_editor()
+  paste_table(tab, two_rows)
+  tab.click("Line them up")
+  expect tab.texts(css(".alert.danger")) == ["Row 2: An open bracket needs a mean income."]
+  tab.type("Mean income, row 2", "200,000")
+  tab.click("Line them up")
+  expect total_and_time(tab) == ("$920,000.00", "36:00")
+}
+
+test "a town's mean that's too low is refused, and can be mended" {
+  tab = open_editor()
+  paste_table(tab, two_rows, town_mean: "$50,000")
+  expect tab.has_text(css(".alert.danger"), "a mean of $95,000")
+  tab.type("The town's mean income", "$92,000")
+  tab.press("enter")
+  expect tab.value("Mean income, row 2") == "$200,000" and tab.is_focused("Paste a table")
+  expect tab.count(css(".alert.danger")) == 0
+}
+
+test "a refused table says why, and leaves the rows and its own text" {
+  set_time_limit(120s)
+  tab = open_editor()
+  rows = editor_rows(tab)
+  for (written, reason) in [
+    ("Income | People / Under $10 | 5 / $10k to $20k | 5", "Line 3:"),
+    ("Under $10 | 5 / $10 to $20 | (X)", "Line 2:"),
+    ("Under $10 | 50% / $10 to $20 | 50", "mixes counts and percents"),
+    ("Under $10 | 50% / $10 to $20 | 48.9%", "total 98.9%"),
+    ("Total | 400", "nobody in it"),
+  ] {
+    paste_table(tab, written)
+    expect tab.has_text(css(".alert.danger"), reason)
+    expect tab.value("Your table") == tabbed(written)
+    tab.click("Back to the rows")
+  }
+
+  expect rows.size == 10 and editor_rows(tab) == rows
+}
+
+test "a table asks before it replaces changed rows, but not for a changed name" {
+  set_time_limit(120s)
+  tab = open_editor()
+  tab.type("Town name", "Ours")
+  paste_table(tab, example)
+  expect editor_rows(tab).size == 3 and tab.value("Town name") == "Ours"
+
+  tab.type("People, row 1", "7")
+  paste_table(tab, two_rows)
+  tab.press("escape")
+  tab.click("Back to the rows")
+  expect tab.value("People, row 1") == "7"
+  paste_table(tab, two_rows)
+  tab.click("Replace")
+  expect tab.value("People, row 1") == "6"
+}
+
+test "a table that hasn't been used outlasts Escape, and isn't discarded without a question" {
+  set_time_limit(120s)
+  tab = open_editor()
+  tab.click("Paste a table")
+  tab.type("Your table", "Total")
+  tab.press("escape")
+  tab.press("escape")
+  tab.click("Keep editing")
+  tab.click("Paste a table")
+  expect tab.value("Your table") == "Total" and tab.is_focused("Your table")
+}
+
+test "Start from nothing clears the table and what was said of it" {
+  tab = open_editor()
+  paste_table(tab, example)
+  tab.click("Start from nothing")
+  tab.click("Discard")
+  expect tab.count(css(".notes p")) == 0
+  tab.click("Paste a table")
+  expect tab.value("Your table") == ""
+}
+
+test "a table and its notes fit a phone" {
+  set_time_limit(120s)
+  tab = open_editor()
+  tab.resize(360, 740)
+  paste_table(tab, "{"W".repeat(200)} / {households}")
+  expect not tab.overflows_horizontally(css("dialog, .fields, .notes"))
+  tab.click("Paste a table")
+  expect not tab.overflows_horizontally(css("dialog, pre"))
+}
