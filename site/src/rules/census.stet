@@ -53,10 +53,26 @@ fn Census.line_up(self) -> List<Resident> {
   }
 
   claim every resident in result { @has_room_for(resident) }
+  claim every position, bracket in @brackets {
+    if bracket.mean is some(mean) { earned_in(result, position) == bracket.people * mean }
+  }
 
   var residents = List<Resident>()
   for position, bracket in @brackets {
-    for rank, income in bracket.incomes() {
+    invariant every other, counted in @brackets {
+      if counted.mean is some(mean) {
+        earned_in(residents, other) == if other < position { counted.people * mean } else { 0 }
+      }
+    }
+
+    spec earlier = residents
+    incomes = bracket.incomes()
+    for rank, income in incomes {
+      invariant every other in 0..@brackets.size {
+        earned_in(residents, other)
+          == earned_in(earlier, other) + (if other == position { incomes[..rank].sum() } else { 0 })
+      }
+
       invariant every other in 0..@brackets.size {
         residents.count(resident => resident.bracket == other) == @lined_up(other, position, rank)
       }
@@ -82,6 +98,10 @@ spec fn Census.lined_up(self, position: Int, current: Int, done: Int) -> Int {
   }
 }
 
+spec fn earned_in(residents: [Resident], position: Int) -> Int {
+  residents.sum(resident => if resident.bracket == position { resident.income } else { 0 })
+}
+
 spec fn Census.has_room_for(self, resident: Resident) -> Bool {
   @brackets.get(resident.bracket) is some(bracket)
     and bracket.from <= resident.income <= (bracket.to else max_income)
@@ -102,6 +122,14 @@ pub type Town {
   // Brackets that overlap don't trade people.
   claim every position, bracket in @census.brackets {
     @bracket_at.count(other => other == position) == bracket.people
+  }
+  // A bracket with a mean has exactly its people times that mean, wherever they march.
+  claim every position, bracket in @census.brackets {
+    if bracket.mean is some(mean) {
+      bracket.people * mean
+        == range_list(0, @bracket_at.size)
+          .sum(place => if @bracket_at[place] == position { @parade.incomes[place] } else { 0 })
+    }
   }
 
 pub fn Town.new(census: Census) -> Town {

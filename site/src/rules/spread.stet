@@ -8,7 +8,22 @@ pub fn evenly(people: HeadCount, from: Income, to: Income) -> List<Income> {
   claim every income in result { from <= income <= to }
   claim result.sum() == even_total(people, from, to)
 
-  List.filled_by(people, rank => middle_of_slice(people, from, to, rank))
+  incomes = List.filled_by(people, rank => middle_of_slice(people, from, to, rank))
+  proof pairs_add_up(incomes, from + to)
+  incomes
+}
+
+// Each person is paired with the one who is as far from the other end. An odd one out has half.
+proof fn pairs_add_up(incomes: [Income], pair: Int) {
+  require pair >= 0
+  require every rank in 0..incomes.size / 2 {
+    incomes[rank] + incomes[incomes.size - 1 - rank] == pair
+  }
+
+  require incomes.size % 2 == 0 or incomes[incomes.size / 2] == pair / 2
+  claim incomes.sum() == incomes.size * pair / 2
+
+  if incomes.size >= 2 { pairs_add_up(incomes[1..incomes.size - 1], pair) }
 }
 
 pub fn even_total(people: HeadCount, from: Income, to: Income) -> Int { people * (from + to) / 2 }
@@ -38,6 +53,11 @@ pub fn pareto(people: HeadCount, from: Income, mean: Income) -> List<Income> {
   total = people * mean
   var incomes = List<Income>(), given = 0
   for count in 1..=people {
+    invariant incomes.sum() == given
+    invariant (people - incomes.size) * from
+      <= total - given
+      <= (people - incomes.size) * max_income
+
     share = (F64(count) / F64(people)).pow(F64(from) / F64(mean))
     held = (F64(total) * share).round()
 
