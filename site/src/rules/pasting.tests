@@ -132,3 +132,17 @@ test "no mix of cells can cause a panic" (lines: List<(Piece, Piece, Piece)>, no
   written = lines.map(((a, b, c)) => "{ranges[a]} | {counts[b]} | {means[c]}").join(" / ")
   _ = Town(Draft { name: "Test", rows: fill(written).rows }.to_census()) catch _ { return }
 }
+
+test "a scaled table's rows have 10,000 walkers, each less than one from its share" (
+  drawn: (u32, u32, u8, u8),
+) {
+  counts = [Int(drawn.0) + 100_001, Int(drawn.1), Int(drawn.2), Int(drawn.3)]
+  lines = List.filled_by(counts.size, at => "Under ${at} | {counts[at]}")
+  brackets = Draft { name: "Test", rows: fill(lines.join(" / ")).rows }.to_census().brackets
+  expect brackets.sum(bracket => bracket.people) == 10_000
+  for at, count in counts {
+    walkers =
+      brackets.filter(bracket => bracket.name == "Under ${at}").sum(bracket => bracket.people)
+    expect (walkers * counts.sum() - 10_000 * count).abs() < counts.sum()
+  }
+}

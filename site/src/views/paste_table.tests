@@ -187,3 +187,13 @@ test "a table and its notes fit a phone" {
   tab.click("Paste a table")
   expect not tab.overflows_horizontally(css("dialog, pre"))
 }
+
+test "the largest table, with every bracket open, keeps every cent" {
+  set_time_limit(120s)
+  tab = open_editor()
+  paste_table(tab, "$900,000,000+ | 2,000 | 910,000,000.01 / ".repeat(50))
+  tab.click("Line them up")
+  tab.type("Flat tax", "33")
+  expect tab.texts(css(".accounts dd"))[..2] == ["$91,000,000,001,000.00", "$91,000,000,001,000.00"]
+  expect tab.has_text(css(".estimates"), "are estimated from each bracket's mean")
+}
