@@ -14,7 +14,8 @@ fn open_editor() -> BrowserTab {
 
 fn paste_table(tab: BrowserTab, written: Str, town_mean: Str = "") {
   tab.click("Paste a table")
-  tab.type("Your table", tabbed(written))
+  tab.type("Your table", "")
+  tab.paste("Your table", tabbed(written))
   tab.type("The town's mean income", town_mean)
   tab.click("Use this table")
 }
