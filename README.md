@@ -104,10 +104,18 @@ time then says that everyone is within a cent of the mean, and that only leftove
 
 **A bracket with a mean has exactly its people times that mean,** before tax, with everyone inside its
 range.
+- Proved: that holds in every town, for open brackets too, and where brackets overlap.
+- Only tested: that the spread is the widest one, that a tail's incomes are within a dollar of its
+  formula, and that a tail is refused just when its richest would pass $1 billion.
 
 **A scaled table has exactly 10,000 walkers,** and each bracket is less than one from its exact share.
+- Proved: scaling any counts or percents gives that. A mean that's worked out is the nearest cent,
+  halves up, to what's needed to bring one total to another.
+- Only tested: reading the table, who gets the spare walkers, finding those two totals, and putting
+  the answers in the rows. So are the refusals and the editor's notes.
 
-**A town that was saved or linked before brackets had means gives the same parade as it did.**
+**A town that was saved or linked before brackets had means gives the same parade as it did.** It's
+written the same, too. This is only tested.
 
 **Giants are never shortened to fit.** All the shadows in a picture share one scale.
 - Proved: the street's camera has room for the walker who is nearest the lamp, and for all who have
@@ -149,6 +157,17 @@ look of the scenery, and the table's colors, have only been checked by eye.
 - End to end, a shadow is a person lying down, in a plainer outline if it's small. It's a bare line
   if it has no income, if it's under 9 pixels long, or if it rises less than that in a town of 50
   or more.
+- "and over" is a checkbox, and can also be typed or pasted as the highest income. With a blank
+  highest income, a mean can only be the lowest. A tail's richest is rounded to a cent before it's
+  compared with $1 billion.
+- A table is also refused if over 50 of its brackets have walkers, if one of those has a mean outside
+  its range, or if the mean that's worked out is over $1 billion. Any other fault in a row is pointed
+  out once the rows are filled. A percent is read exactly, to at most 16 decimal places.
+- "Mean" has to be a whole word, in any letter case. Its line is passed over if it has no sum, or if a
+  mean is typed. If the table gives two different means for the town, and one is needed, it's refused.
+  An open bracket that's left out doesn't count as lacking a mean.
+- A table's text is kept until the editor is closed or cleared, and counts as a change to ask about.
+  Line them up takes only the rows, and doesn't ask. Rows that a table filled count as changed.
 - A share that's nearly nothing or nearly all is written as <0.001% or >99.999%.
 - A sum on the street's ruler is left out while the average walker's tag is in its way.
 
