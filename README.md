@@ -12,9 +12,18 @@ has only been tried in Chromium.
     stet prove
     stet release        # writes the site to site/dist
 
+## An open question
+
+Should a held camera stay put even for a shadow that doesn't fit? The ticket "Hold the camera" says
+that the hold lasts, and has no such case. SPEC.md says that giants are never shortened to fit, so
+the camera pulls back. The page keeps that rule, since two giants who were cut off by the picture's
+top would look alike. To compare two towns with no pulling back, hold at the richer one's richest.
+
 ## Using it
 
 - **Start the parade,** or move through it by the slider, by the four stops, or by dragging the street.
+- **Hold the camera** keeps the street at the scale that it has when the box is ticked, so that the
+  ruler stays put and shadows can be compared by eye. See below.
 - **Drag the tax or the dividend.** All the tax is paid back out, so either one settles the other. A
   pale outline shows a shadow as it was before.
 - **End to end** lays the shadows along the Lorenz curve. Click or drag on it to read who holds what.
@@ -39,6 +48,17 @@ $1 billion. A note under the town's figures says that those incomes are estimate
 A town has up to 50 brackets and 100,000 people, with incomes from $0 to $1 billion. In a large crowd
 some walkers slip by between frames, so that the show lasts a minute or two, but all of them are
 counted.
+
+### Hold the camera
+
+- The hold lasts however the parade is moved, while the tax changes, and when another town goes on
+  show. The mean's line and the scenery go by the town on show. In a resized window, each shadow keeps
+  its share of the picture's room.
+- If a shadow or its outline wouldn't fit, the camera pulls back just far enough, and the picture says
+  so. The box stays ticked, and the held scale returns as soon as all the shadows fit it.
+- Unticking it returns to the usual camera for the walker at the lamp.
+- The box isn't shown under End to end, and the hold is still there on coming back. It isn't saved or
+  put in a link.
 
 ### Paste a table
 
@@ -117,13 +137,17 @@ range.
 **A town that was saved or linked before brackets had means gives the same parade as it did.** It's
 written the same, too. This is only tested.
 
-**Giants are never shortened to fit.** All the shadows in a picture share one scale.
+**Giants are never shortened to fit,** even while the camera is held. All the shadows in a picture
+share one scale.
 - Proved: the street's camera has room for the walker who is nearest the lamp, and for all who have
   passed it, both before the tax and after it. An income that it has room for gets a height that's
   in proportion and fits, to a millionth of a pixel, in a picture up to a million pixels tall.
 - Only tested: that the camera doesn't pull back too far, that nobody else casts a shadow, and that
   the shadows are painted at those heights, which the tests read from the canvas's pixels. The scale
   of the shadows that lie end to end is only tested too.
+
+**Holding the camera changes no income, time or figure.** With the box unticked, the street is drawn
+just as it was before there was one.
 
 **The figures describe the parade that's on show.** A town with no income has no shadows, curve or
 shares. Its shares and its Gini coefficient are dashes, and its average walker is the first, at 0:00.
