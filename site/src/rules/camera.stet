@@ -57,6 +57,33 @@ pub fn Camera.following(before: Parade, after: Parade, progress: F64) -> Camera 
   Camera.framing(before, after, place_at(progress, before), wanted.ceil().to_int() else 0)
 }
 
+// Keeps the scale of `held`, which may have come from another town. Cutting off a giant would
+// shorten them, so it pulls back for as long as someone who is lit wouldn't fit.
+pub fn Camera.holding(held: Camera, before: Parade, after: Parade, progress: F64) -> Camera {
+  require before.incomes.size == after.incomes.size
+  spec lit = place_at(progress, before)
+  claim has_room(result, before, after, lit)
+
+  // It moves only if it must, and then just far enough for the walker at the lamp.
+  claim if has_room(held, before, after, lit) {
+    result.ceiling == held.ceiling
+  } else {
+    result.ceiling == max(before.incomes[lit], after.incomes[lit])
+  }
+
+  claim never panics
+  claim terminates
+
+  Camera.framing(before, after, place_at(progress, before), held.ceiling)
+}
+
+// Whether the walkers up to `last_lit` all fit, both before the tax and after it.
+pub spec fn has_room(camera: Camera, before: Parade, after: Parade, last_lit: Int) -> Bool {
+  every place in 0..=last_lit {
+    before.incomes[place] <= camera.ceiling and after.incomes[place] <= camera.ceiling
+  }
+}
+
 fn roomy_ceiling(parade: Parade, place: Int) -> F64 {
   1.9 * yardstick(parade) + 1.03 * F64(parade.incomes[place])
 }

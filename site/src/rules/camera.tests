@@ -52,3 +52,29 @@ test "the camera only pulls back as the parade goes on" (first: Income, others: 
   // Rounding up a float may differ by a cent between the end of one step and the start of the next.
   for step in 1..ceilings.size { expect ceilings[step] >= ceilings[step - 1] - 1 }
 }
+
+test "a held camera gives way only while someone who is lit wouldn't fit" {
+  parade = Parade([0, 500, 501, 9000])
+  held = Camera { ceiling: 500 }
+  ceilings = [0.0, 1.0, 1.49, 1.5, 3.0].map(at => Camera.holding(held, parade, parade, at).ceiling)
+  expect ceilings == [500, 500, 500, 501, 9000]
+}
+
+test "a held camera makes room for a dividend, and for a taxed giant's outline" {
+  (before, after) = (Parade([0, 0, 9000]), Parade([1500, 1500, 6000]))
+  held = Camera { ceiling: 1000 }
+  expect [0.0, 2.0].map(at => Camera.holding(held, before, after, at).ceiling) == [1500, 9000]
+}
+
+test "taking hold moves nothing, even between two walkers" (
+  first: Income,
+  others: List<Income>,
+  policy: Policy,
+  moment: u8,
+) {
+  before = Parade((others + [first]).sorted())
+  after = redistribute(before, policy.rate_in(before)).after
+  progress = F64(others.size) * F64(moment) / 255.0
+  following = Camera.following(before, after, progress)
+  expect Camera.holding(following, before, after, progress) == following
+}
