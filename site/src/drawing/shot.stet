@@ -1,5 +1,5 @@
 // Where things fall on the canvas in one frame of the parade.
-import ../rules/camera { Camera, place_at, yardstick }
+import ../rules/camera { Camera, has_room, place_at, yardstick }
 import ../rules/parade { Parade }
 
 const street_depth = 68.0
@@ -8,17 +8,26 @@ const headroom = 24.0
 // `unit` is how many pixels tall the mean's shadow is.
 pub data Shot { width: F64, height: F64, ground: F64, lamp_x: F64, camera: Camera, unit: F64 }
 
-pub fn Shot.new(size: (F64, F64), before: Parade, after: Parade, progress: F64) -> Shot {
+pub fn Shot.new(size: (F64, F64), before: Parade, after: Parade, progress: F64, held: Camera?) -> Shot {
   // The picture is taken by a camera that has room for everyone who has reached the lamp.
   claim every place in 0..=place_at(progress, before) {
     max(before.incomes[place], after.incomes[place]) <= result.camera.ceiling
   }
 
+  // If the held camera has that room, it's the one.
+  claim if held is some(kept) and has_room(kept, before, after, place_at(progress, before)) {
+    result.camera.ceiling == kept.ceiling
+  }
+
   (width, height) = size
   ground = height - street_depth
-  following = Camera.following(before, after, progress)
-  unit = following.height_of(yardstick(before), ground - headroom)
-  Shot { width, height, ground, lamp_x: width * 0.7, camera: following, unit }
+  chosen = match held {
+    some(kept) => Camera.holding(kept, before, after, progress)
+    none => Camera.following(before, after, progress)
+  }
+
+  unit = chosen.height_of(yardstick(before), ground - headroom)
+  Shot { width, height, ground, lamp_x: width * 0.7, camera: chosen, unit }
 }
 
 pub fn Shot.height_of(self, cents: F64) -> F64 {

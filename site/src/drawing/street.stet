@@ -1,6 +1,6 @@
 // The parade as it passes the lamp, drawn from back to front.
 import browser
-import ../rules/camera { place_at, yardstick }
+import ../rules/camera { Camera, place_at, yardstick }
 import ../rules/march { March }
 import ../rules/parade { Parade }
 import ./buildings
@@ -11,9 +11,9 @@ import ./shot { Shot }
 import ./sky
 import ./walkers { Walker }
 
-pub fn draw(pen: Pen, size: (F64, F64), before: Parade, after: Parade, march: March) {
+pub fn draw(pen: Pen, size: (F64, F64), before: Parade, after: Parade, march: March, held: Camera?) {
   progress = march.progress
-  shot = Shot(size, before, after, progress)
+  shot = Shot(size, before, after, progress, held)
   lit = place_at(progress, before)
   in_view = walkers.in_view(shot, before, after, march)
 

@@ -14,8 +14,8 @@ pub view About() {
       <h2>"Nobody is cut down to fit"</h2>
       <p>
         "Twice the income is always twice the shadow, and the mean's is about as tall as the houses. "
-        "When a giant comes, the camera pulls back. End to end, the shadows make the Lorenz curve, "
-        "which sags further the less equal a town is."
+        "When a giant comes, the camera pulls back, even if it's held. End to end, the shadows make "
+        "the Lorenz curve, which sags further the less equal a town is."
       </p>
     </section>
     <section>

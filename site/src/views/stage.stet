@@ -7,6 +7,7 @@ import ../drawing/plot { Plot }
 import ../drawing/street
 import ../rules/shares
 import ../rules/words
+import ../state/hold
 import ../state/lesson
 import ../state/playback
 import ../state/scene
@@ -44,6 +45,7 @@ pub view Stage() {
     restart on @size,
       @density,
       playback.now,
+      hold.held,
       lesson.town.census,
       lesson.policy,
       scene.shown,
@@ -54,7 +56,7 @@ pub view Stage() {
     before = lesson.town.parade
     after = lesson.payout.after
     match scene.shown {
-      :street => street.draw(pen, @size, before, after, playback.now)
+      :street => street.draw(pen, @size, before, after, playback.now, hold.held)
       :curve if not after.has_income() => Plot(@size).draw_empty(pen)
       :curve => {
         curve.draw(pen, @size, before, after, playback.place, scene.laid)

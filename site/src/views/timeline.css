@@ -5,6 +5,7 @@
 .buttons select { width: auto }
 .stops { gap: 0; margin-inline-start: auto }
 .stops button { padding-inline: 0.6rem }
+.hold { padding: 0.375rem 0.5rem; white-space: nowrap }
 
 /* The marks are placed along the line that the middle of the slider's thumb follows. */
 .track { position: relative; flex: 1; margin-inline: 8px }

@@ -1,8 +1,10 @@
 // The controls that move the parade.
 import icons { Icon }
 import ../rules/words
+import ../state/hold
 import ../state/lesson
 import ../state/playback { Speed }
+import ../state/scene
 
 pub view Timeline() {
   live average = lesson.payout.after.average_walker()
@@ -36,6 +38,7 @@ pub view Timeline() {
       <Stop place={@average}><i class="average"></i>"Average"</Stop>
       <Stop place={lesson.people - 1}>"Richest"</Stop>
     </div>
+    if scene.shown == :street { <HoldBox/> }
   </div>
 }
 
@@ -49,6 +52,17 @@ view PlayButton() {
       <Icon name={icons.play}/>"March on"
     }
   </button>
+}
+
+view HoldBox() {
+  <label class="hold">
+    <input
+      type="checkbox"
+      checked={hold.held is not none}
+      on.change={if checked { hold.take_hold() } else { hold.release() }}
+    />
+    "Hold the camera"
+  </label>
 }
 
 view Mark(place: Int, ...i) {
