@@ -158,3 +158,26 @@ test "every word is on the canvas, and clear of the others" with Lettering = Unp
     check_legible(tab)
   }
 }
+
+test "under a hold that's too close or far, every word is still legible"
+    with Lettering = Unpainted {} {
+  set_time_limit(240s)
+  (width, height) = each((320, 600), (1280, 800))
+  tab = open_tab("/")
+  tab.set_reduced_motion(true)
+  tab.resize(width, height)
+
+  // These put Millbrook's mean above the picture, at three places near its top, and on the ground.
+  for income in ["0.01", "29,000", "32,000", "36,000", "1,000,000,000"] {
+    enter_town(tab, "At {income}", [("1", income, "")])
+    tab.click("Hold the camera")
+    tab.type("Town", "Millbrook")
+    for stop in ["Poorest", "Average", "Richest"] {
+      labels = written_by(() => tab.click(stop))
+      expect labels.any(label => label.text.starts_with("Mean $82,625"))
+      expect illegible(tab, labels) == []
+    }
+
+    tab.click("Hold the camera")
+  }
+}

@@ -9,6 +9,9 @@ const most_lines = 6
 // A tag whose middle is this near the start of a sum, across and down, may touch it.
 const tag_reach = (132.0, 19.0)
 
+// This far down, the mean's line has room over it for its own tag and the average walker's.
+const highest_line_under_tag = 58.0
+
 fn marks(shot: Shot) -> List<Int> {
   step = words.round_step(shot.camera.ceiling, most_lines)
   List.filled_by(shot.camera.ceiling / step, below => (below + 1) * step)
@@ -35,6 +38,14 @@ pub fn draw_labels(pen: Pen, shot: Shot, mean: F64, tag_at: (F64, F64)?) {
   }
 
   pen.restore()
-  text = "Mean {words.nearest_money(mean)}"
-  tag(pen, text, shot.width, shot.y_of(mean) - 16.0, (0.0, shot.width))
+  draw_mean_tag(pen, shot, mean)
+}
+
+// A held camera may have the mean's line near the picture's top, or above it. The tag then goes
+// under the line, which leaves the top for the average walker's.
+fn draw_mean_tag(pen: Pen, shot: Shot, mean: F64) {
+  line_y = shot.y_of(mean)
+  y = if line_y >= highest_line_under_tag { line_y - 16.0 } else { max(line_y, 0.0) + 16.0 }
+  arrow = if line_y < 0.0 { " ↑" } else { "" }
+  tag(pen, "Mean {words.nearest_money(mean)}{arrow}", shot.width, y, (0.0, shot.width))
 }

@@ -5,7 +5,7 @@ import ../rules/march { March }
 import ../rules/parade { Parade }
 import ./buildings
 import ./lamp
-import ./pen { Pen, average_name, tag }
+import ./pen { Pen, average_name, cream, label, tag }
 import ./ruler
 import ./shot { Shot }
 import ./sky
@@ -31,6 +31,14 @@ pub fn draw(pen: Pen, size: (F64, F64), before: Parade, after: Parade, march: Ma
   for walker in in_view { walker.draw_body(pen, shot, walker.place <= lit) }
   lamp.draw(pen, shot)
   draw_words(pen, shot, before, after, progress)
+  if held is some(kept) and kept != shot.camera { draw_notice(pen, shot) }
+}
+
+// The box is still ticked, so the picture has to say why its ruler has moved. This goes in the
+// street, under the walkers' feet and short of the lamp.
+fn draw_notice(pen: Pen, shot: Shot) {
+  text = "Pulled back to fit this walker"
+  label(pen, text, 14.0, shot.height - 13.0, cream, room: shot.lamp_x - 28.0)
 }
 
 // The taller of the two goes behind, so that both can be seen.

@@ -11,6 +11,7 @@ with Lettering = Unpainted {}
 
 const box = "Hold the camera"
 const slider = "Walker at the lamp"
+const notice = "Pulled back to fit this walker"
 const millions: List<Text> = ["$1M", "$2M", "$3M", "$4M", "$5M"]
 
 // The stops are reached at once.
@@ -227,12 +228,56 @@ test "a giant is never cut off by the hold, which returns once they've gone" {
   tab.click("Middle")
   tab.click(box)
   kept = ruler()
-  tab.click("Richest")
+  expect texts(written_by(() => tab.click("Richest"))).has(notice)
   expect tab.is_checked(box)
   check_shadow(tab, 5.4e6, 100.0)
   expect has_shadow(tab, 3.2 / 5.4, ink, left: 0.3 * (2.7 + 1.6) / 5.4)
-  tab.click("Average")
+  expect not texts(written_by(() => tab.click("Average"))).has(notice)
   expect ruler() == kept
+
+  tab.click("Richest")
+  expect not texts(written_by(() => tab.click(box))).has(notice)
+}
+
+test "a mean that's above the held picture is still given, and pointed to" {
+  set_time_limit(120s)
+  tab = open_still_tab()
+  enter_town(tab, "Poor", [("5", "10,000", "")])
+  tab.click(box)
+  tab.type("Town", "Millbrook")
+  expect texts(written_by(() => tab.click("Poorest")))
+    == ["$5k", "$10k", "$15k", "$20k", "$25k", "Mean $82,625 ↑"]
+  check_shadow(tab, 4125.0, 14.1)
+  expect texts(written_by(() => tab.click("Average"))).has("Mean $82,625")
+  expect ruled_percent(tab, 83_600.0) == 100.0
+
+  // The average walker's crimson tag rests on their crimson hat, so the pixels are read of the
+  // next.
+  tab.type(slider, "345")
+  check_shadow(tab, 84_755.56, 100.0)
+}
+
+test "the largest town's giant is whole under the closest hold, and the reverse can be marched" {
+  set_time_limit(120s)
+  tab = open_still_tab()
+  tab.set_frame_rate(2)
+  enter_town(tab, "A cent", [("99,999", "0", ""), ("1", "0.01", "")])
+  tab.click("Poorest")
+  tab.click(box)
+  expect texts(ruler()) == ["$0.01"]
+  enter_town(tab, "Vast", [("1", "0.01", ""), ("99,999", "1,000,000,000", "")])
+  expect has_shadow(tab, 1.0, ink)
+  tab.click("Poorest")
+  expect has_shadow(tab, 1.0, ink) and texts(ruler()) == ["$0.01"]
+
+  tab.click("Richest")
+  tab.click(box)
+  tab.click(box)
+  tab.type("Town", "A cent (saved)")
+  tab.click("Start the parade")
+  wait(2s)
+  expect tab.value(slider) != "1"
+  expect texts(ruler()) == ["$500M", "$1B", "$1.5B", "$2B", "$2.5B"]
 }
 
 test "the box is reached by Tab, and ticked by Space" {
