@@ -8,7 +8,13 @@ const headroom = 24.0
 // `unit` is how many pixels tall the mean's shadow is.
 pub data Shot { width: F64, height: F64, ground: F64, lamp_x: F64, camera: Camera, unit: F64 }
 
-pub fn Shot.new(size: (F64, F64), before: Parade, after: Parade, progress: F64, held: Camera?) -> Shot {
+pub fn Shot.new(
+  size: (F64, F64),
+  before: Parade,
+  after: Parade,
+  progress: F64,
+  held: Camera?,
+) -> Shot {
   // The picture is taken by a camera that has room for everyone who has reached the lamp.
   claim every place in 0..=place_at(progress, before) {
     max(before.incomes[place], after.incomes[place]) <= result.camera.ceiling

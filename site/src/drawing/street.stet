@@ -11,7 +11,14 @@ import ./shot { Shot }
 import ./sky
 import ./walkers { Walker }
 
-pub fn draw(pen: Pen, size: (F64, F64), before: Parade, after: Parade, march: March, held: Camera?) {
+pub fn draw(
+  pen: Pen,
+  size: (F64, F64),
+  before: Parade,
+  after: Parade,
+  march: March,
+  held: Camera?,
+) {
   progress = march.progress
   shot = Shot(size, before, after, progress, held)
   lit = place_at(progress, before)
