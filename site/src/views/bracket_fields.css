@@ -5,3 +5,8 @@
 .field.name { min-width: 10.5rem }
 .field:is(.to, .mean) { min-width: 7rem }
 label { flex: none; gap: 0.35rem; white-space: nowrap }
+
+/* On a phone, they get whatever room the rest of the editor leaves. */
+@media (max-width: 40rem) {
+  .fields { max-height: none }
+}

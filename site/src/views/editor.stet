@@ -12,6 +12,7 @@ import ../state/lesson
 import ../state/shelf
 import ./bracket_fields { BracketFields, focus_cell }
 import ./paste_table { PasteTable }
+import ./scroll_hint { ScrollHint }
 
 const discard_question = "Discard your changes?"
 
@@ -108,17 +109,23 @@ pub view Editor(town: Census, on.close) {
       <label>
         "Town name" <input id="town-name" placeholder="Our town" value={edit @typed.name}/>
       </label>
-      if @notes.is_empty() {
-        <p class="muted">
-          "A bracket's people are spread evenly over its range, or around its mean. Leave the "
-          "highest blank if they all earn the same. You can paste cells from a spreadsheet."
-        </p>
-      } else {
-        <div class="notes" role="status">
-          for note in @notes { <p>{note}</p> }
+      <ScrollHint class="preface">
+        <div>
+          if @notes.is_empty() {
+            <p class="muted">
+              "A bracket's people are spread evenly over its range, or around its mean. Leave the "
+              "highest blank if they all earn the same. You can paste cells from a spreadsheet."
+            </p>
+          } else {
+            <div class="notes" role="status">
+              for note in @notes { <p>{note}</p> }
+            </div>
+          }
         </div>
-      }
-      <BracketFields typed={edit @typed} faulty={@problem?.cell} on.remove={remove_row(value)}/>
+      </ScrollHint>
+      <ScrollHint class="rows">
+        <BracketFields typed={edit @typed} faulty={@problem?.cell} on.remove={remove_row(value)}/>
+      </ScrollHint>
       <div class="row">
         <button
           type="button"

@@ -1,4 +1,4 @@
-import test_tabs { BrowserTab, css, open_blank_tab, open_tab }
+import test_tabs { BrowserTab, becomes_true, css, open_blank_tab, open_tab }
 import ../helpers { enter_town }
 
 with test_tabs
@@ -264,4 +264,36 @@ test "on a phone, a bracket is opened by a tap, and given a mean" {
   expect not tab.overflows_horizontally(css("dialog, .fields"))
   tab.tap("Line them up")
   expect tab.has_text(css(".estimates"), "“Odd-jobbers”")
+}
+
+test "the rows say that they scroll just while there's more below" {
+  set_time_limit(120s)
+  (width, height) = each((375, 667), (1280, 800))
+  tab = open_tab("/")
+  tab.resize(width, height)
+  tab.click("Edit the town")
+  expect tab.is_visible("Scroll for more")
+  tab.scroll_by(css(".fields"), 0.0, 10_000.0)
+  expect becomes_true(2s, () => not tab.is_visible("Scroll for more"))
+  tab.scroll_by(css(".fields"), 0.0, -50.0)
+  expect becomes_true(2s, () => tab.is_visible("Scroll for more"))
+
+  tab.click("Start from nothing")
+  tab.click("Remove row 1")
+  expect not tab.is_visible("Scroll for more")
+  tab.click("Add a bracket")
+  tab.paste("Bracket, row 1", "A\n".repeat(12))
+  expect tab.is_visible("Scroll for more")
+}
+
+test "a field that gets the focus isn't left under the hint" {
+  set_time_limit(120s)
+  tab = open_tab("/")
+  tab.resize(375, 667)
+  tab.click("Edit the town")
+  tab.focus("Bracket, row 1")
+  for _ in 0..10 {
+    tab.press("tab")
+    expect not tab.bounding_box(css(":focus")).overlaps(tab.bounding_box(css(".more")))
+  }
 }

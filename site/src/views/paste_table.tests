@@ -1,4 +1,4 @@
-import test_tabs { BrowserTab, css, open_tab }
+import test_tabs { BrowserTab, becomes_true, css, open_blank_tab, open_tab }
 import ../helpers { editor_rows, has_shadow, ink }
 
 with test_tabs
@@ -197,4 +197,35 @@ test "the largest table, with every bracket open, keeps every cent" {
   tab.type("Flat tax", "33")
   expect tab.texts(css(".accounts dd"))[..2] == ["$91,000,000,001,000.00", "$91,000,000,001,000.00"]
   expect tab.has_text(css(".estimates"), "are estimated from each bracket's mean")
+}
+
+// How much of the editor shows under each of its last two buttons.
+fn margins(tab: BrowserTab) -> List<F64> {
+  editor = tab.bounding_box(css("dialog.editor"))
+  buttons = tab.bounding_boxes(css("dialog.editor footer button"))
+  buttons.map(button => (editor.y + editor.height - button.y - button.height).round())
+}
+
+test "on a small phone, Cancel and Line them up keep their margin, whatever is said above them" {
+  set_time_limit(120s)
+  tab = open_blank_tab()
+  if each(true, false) { tab.add_touch_screen() }
+  tab.resize(375, 667)
+  tab.visit("/")
+  tab.click("Edit the town")
+  expect margins(tab) == [25.0, 25.0]
+  paste_table(tab, households)
+  expect margins(tab) == [25.0, 25.0]
+  expect tab.is_visible(css(".rows .more")) and not tab.is_visible(css(".preface .more"))
+
+  // These notes are too long to show whole, and the open bracket is refused for having no mean.
+  paste_table(tab, "{"A heading that's passed over / ".repeat(20)}{two_rows}")
+  tab.click("Replace")
+  expect tab.is_visible(css(".alert.danger")) and margins(tab) == [25.0, 25.0]
+  expect tab.is_visible(css(".rows .more")) and tab.is_visible(css(".preface .more"))
+
+  // With a keyboard up, there's so little room that the whole editor scrolls.
+  tab.resize(375, 350)
+  tab.scroll_by(css("dialog.editor h2"), 0.0, 1000.0)
+  expect becomes_true(2s, () => margins(tab) == [25.0, 25.0])
 }
