@@ -100,6 +100,23 @@ test "the average walker is still marked in a crowd that's too dense for figures
   expect pixel(tab, lamp_x + 0.95 * (head.0 - lamp_x), ground + 11.0) == pink
 }
 
+test "under a distant hold, the average walker is marked in the dense crowd that's still waiting" {
+  set_time_limit(120s)
+  tab = open_sharp_tab()
+  tab.type("Town", "Unicorn Valley")
+  tab.click("Hold the camera")
+  tab.type("Walker at the lamp", "7001")
+
+  // The held scale is that of the opening picture, so the walkers are as far apart as they are
+  // there.
+  town =
+    towns.samples.first_where(sample => sample.name == "Unicorn Valley") else panic("it's a sample")
+  tops = heads(tab, incomes_in(town), 0)
+  behind = tops[Town(town).parade.average_walker()].0 - tops[7000].0
+  (lamp_x, ground) = street_point(tab, 0.0)
+  expect pixel(tab, lamp_x + 0.95 * behind, ground + 11.0) == pink
+}
+
 test "a giant casts no shadow until the camera has room for it" {
   tab = open_tab("/")
   enter_eight(tab)

@@ -32,14 +32,10 @@ pub fn in_view(shot: Shot, before: Parade, after: Parade, march: March) -> List<
 
     found.push(Walker { place, x, lane: max(lane, 1.0), outline, is_average: place == average })
 
-    next = place - (1.0 / lane).to_int_clamped(1, before.people())
-    place = if place > lit {
-      max(next, lit)
-    } else if place > average {
-      max(next, average)
-    } else {
-      next
-    }
+    var next = place - (1.0 / lane).to_int_clamped(1, before.people())
+    if place > lit { next = max(next, lit) }
+    if place > average { next = max(next, average) }
+    place = next
   }
 
   found
