@@ -32,7 +32,9 @@ top would look alike. To compare two towns with no pulling back, hold at the ric
   them in this browser. It asks before it's closed, cleared or reloaded with changes, and before a
   town replaces a different saved one of the same name. Removing a row, or pasting over one, doesn't
   ask, and has no undo. A removed row passes the focus to the name of the row that takes its place,
-  or else of the row above, or else to Add a bracket. Escape always declines a question.
+  or else of the row above, or else to Add a bracket. Escape always declines a question. The rows say
+  "Scroll for more" while some are hidden below. On a phone they shrink, and then so do the words
+  above them, to keep Cancel and Line them up in sight.
 - **Invent a town** makes one up, and doesn't save it. The samples are made up too.
 - **Copy link** shares the town, though not the tax. Back returns to the town before.
 
@@ -139,15 +141,22 @@ written the same, too. This is only tested.
 
 **Giants are never shortened to fit,** even while the camera is held. All the shadows in a picture
 share one scale.
-- Proved: the street's camera has room for the walker who is nearest the lamp, and for all who have
-  passed it, both before the tax and after it. An income that it has room for gets a height that's
-  in proportion and fits, to a millionth of a pixel, in a picture up to a million pixels tall.
-- Only tested: that the camera doesn't pull back too far, that nobody else casts a shadow, and that
-  the shadows are painted at those heights, which the tests read from the canvas's pixels. The scale
-  of the shadows that lie end to end is only tested too.
+- Proved: the street's camera, held or not, has room for the walker who is nearest the lamp, and for
+  all who have passed it, both before the tax and after it. An income that it has room for gets a
+  height that's in proportion and fits, to a millionth of a pixel, in a picture up to a million pixels
+  tall.
+- Only tested: that the usual camera doesn't pull back too far, that nobody else casts a shadow, and
+  that the shadows are painted at those heights, which the tests read from the canvas's pixels. The
+  scale of the shadows that lie end to end is only tested too.
+
+**A held camera moves only for a shadow or an outline that wouldn't fit.**
+- Proved: for any held scale and any town, the street has exactly that scale whenever it has room for
+  those walkers. Otherwise the walker at the lamp just fills the picture, before the tax or after it.
+- Only tested: that ticking the box takes the scale of that moment, how long the hold lasts, and the
+  words that say it has pulled back.
 
 **Holding the camera changes no income, time or figure.** With the box unticked, the street is drawn
-just as it was before there was one.
+just as it was before there was one. This is only tested.
 
 **The figures describe the parade that's on show.** A town with no income has no shadows, curve or
 shares. Its shares and its Gini coefficient are dashes, and its average walker is the first, at 0:00.
@@ -165,7 +174,7 @@ cut short, has no towns that can be read. The next save or Forget keeps the read
 the damaged text to the key `towns.unread` (then `towns.unread.2`, and so on), which ends the notice.
 If there's no room for that copy, the save or Forget fails. This is only tested.
 
-The controls, the editor's questions, and how sums are written, are only tested. So are the
+The controls, the editor's questions and layout, and how sums are written, are only tested. So are the
 figures and tags on the canvas: what they say, where they stand, and that they don't overlap. The
 look of the scenery, and the table's colors, have only been checked by eye.
 
@@ -192,6 +201,10 @@ look of the scenery, and the table's colors, have only been checked by eye.
   An open bracket that's left out doesn't count as lacking a mean.
 - A table's text is kept until the editor is closed or cleared, and counts as a change to ask about.
   Line them up takes only the rows, and doesn't ask. Rows that a table filled count as changed.
+- A held camera pulls back at once, as a shadow that wouldn't fit begins to show, and not gradually as
+  the usual one does. So the held scale lasts for as long as it can.
+- A held camera doesn't pull back for the mean's line. If that's above the picture, its tag stays at
+  the top, with an arrow.
 - A share that's nearly nothing or nearly all is written as <0.001% or >99.999%.
 - A sum on the street's ruler is left out while the average walker's tag is in its way.
 
