@@ -84,12 +84,14 @@ a count or a percent (with %), and perhaps the bracket's mean.
 
 ## Its rules
 
-The proofs cover every town within the limits, and every setting of the sliders. The limits are
-checked at run time, as a town is typed, loaded or linked. The proofs stop at plain values: that the
-page passes them the right town, and shows their answers, is only tested.
+The proofs cover every town within the limits, and every tax and dividend. The limits are checked
+whenever a town is typed, loaded or linked.
 
-Lining up a town, finding the rate, redistributing, finding the average walker and aiming the camera
-are also proved to end without a panic. The other proofs are about calls that return.
+The proofs are about the arithmetic. Everything around it is only tested: reading what's typed, pasted,
+saved or linked, handing the right town to the arithmetic, and writing or painting its answers.
+
+Lining up a town, taxing it, finding the average walker and aiming the camera are also proved to
+finish without crashing. The rest is proved to be right whenever it gives an answer.
 
 **Redistribution keeps the town's total to the cent.** Each tax is rounded up to a cent, and the pot
 is shared equally. The leftover cents go one each to the last walkers, who paid the most. That
@@ -101,10 +103,9 @@ began, the note under the sliders owns up to the rounding.
 - Proved: the tax is the chosen percent. A dividend that the town can afford is paid exactly, and
   otherwise it pays the most that it can. Zero on either slider changes nothing, and sharing
   everything leaves everyone within a cent of the mean.
-- Proved: the count of those who end further from the mean is right. That the note shows it is only
-  tested.
-- Proved: a slider's thumb is at an end only if nothing, or everything, is taxed. For the dividend,
-  that needs a notch between the ends, which a mean of a cent or less doesn't give.
+- Proved: the count of those who end further from the mean is right.
+- Proved: a slider's thumb is at an end only if nothing, or everything, is taxed. That leaves out the
+  dividend's slider in a town whose mean is a cent or less, where it has no notch between its ends.
 - Only tested: which percent or sum a slider's notch stands for, and that the other slider follows.
 
 **The marked average walker is the first whose income reaches the mean.** That's the exact mean, and
@@ -121,58 +122,56 @@ time then says that everyone is within a cent of the mean, and that only leftove
 **Everyone marches, from poorest to richest.**
 - Proved: a parade is always in order, before the tax and after it. In every town, each bracket has
   just its head count, with incomes inside its range, even where brackets overlap.
-- Only tested: reading what's typed, pasted, saved or linked, and that a whole bracket is spread
-  evenly. The proof of that stops at the formula for one person's income.
+- Only tested: that a bracket's people are spread evenly over its range.
 
 **A bracket with a mean has exactly its people times that mean,** before tax, with everyone inside its
 range.
 - Proved: that holds in every town, for open brackets too, and where brackets overlap.
-- Only tested: that the spread is the widest one, that a tail's incomes are within a dollar of its
-  formula, and that a tail is refused just when its richest would pass $1 billion.
+- Only tested: how that total is divided among its people, and so how tall an open bracket's giants
+  are. It's also only tested that an open bracket is refused when its richest would pass $1 billion.
 
 **A scaled table has exactly 10,000 walkers,** and each bracket is less than one from its exact share.
-- Proved: scaling any counts or percents gives that. A mean that's worked out is the nearest cent,
-  halves up, to what's needed to bring one total to another.
-- Only tested: reading the table, who gets the spare walkers, finding those two totals, and putting
-  the answers in the rows. So are the refusals and the editor's notes.
+- Proved: scaling any counts or percents gives that.
+- Only tested: which brackets get the spare walkers, which tables are refused, and the editor's notes.
+
+**An open bracket's missing mean is the one that brings the walkers to the town's mean.**
+- Proved: given the income that the bracket has to make up, its mean is right to the nearest cent,
+  halves up.
+- Only tested: finding that income, from the town's mean and the other brackets.
 
 **A town that was saved or linked before brackets had means gives the same parade as it did.** It's
 written the same, too. This is only tested.
 
 **Giants are never shortened to fit,** even while the camera is held. All the shadows in a picture
 share one scale.
-- Proved: the street's camera, held or not, has room for the walker who is nearest the lamp, and for
-  all who have passed it, both before the tax and after it. An income that it has room for gets a
-  height that's in proportion and fits, to a millionth of a pixel, in a picture up to a million pixels
-  tall.
-- Only tested: that the usual camera doesn't pull back too far, that nobody else casts a shadow, and
-  that the shadows are painted at those heights, which the tests read from the canvas's pixels. The
-  scale of the shadows that lie end to end is only tested too.
+- Proved: the street's camera, held or not, has room for the walker at the lamp and all who have
+  passed it, both before the tax and after it. Their heights are in proportion to their incomes.
+- Only tested: that the camera's room lies inside the picture, that the usual camera doesn't pull back
+  too far, and that those who are still waiting cast no shadow. So is the scale under End to end.
 
 **A held camera moves only for a shadow or an outline that wouldn't fit.**
-- Proved: for any held scale and any town, the street has exactly that scale whenever it has room for
-  those walkers. Otherwise the walker at the lamp just fills the picture, before the tax or after it.
-- Only tested: that ticking the box takes the scale of that moment, how long the hold lasts, and the
-  words that say it has pulled back.
+- Proved: in any town, the street keeps exactly the held scale while all its shadows and outlines fit.
+  When one doesn't, the camera pulls back just far enough for the walker at the lamp.
+- Only tested: that ticking the box takes the scale of that moment, and how long the hold lasts.
 
-**Holding the camera changes no income, time or figure.** With the box unticked, the street is drawn
-just as it was before there was one. This is only tested.
+**Holding the camera changes no income, time or figure.** With the box unticked, the street has the
+usual camera. This is only tested.
 
 **The figures describe the parade that's on show.** A town with no income has no shadows, curve or
 shares. Its shares and its Gini coefficient are dashes, and its average walker is the first, at 0:00.
 - Proved: the counts of who gains and who loses are right. In the table, a bracket's means before and
-  after are those of its own people, to the nearest cent. It has a share just if the town has income.
-- Only tested: the curve, the shares and the Gini coefficient.
+  after are those of its own people, to the nearest cent.
+- Only tested: the curve, every share of income, the Gini coefficient, and who the middle walker is.
 
 **A town is listed as saved exactly when a new visit would find it.** One that storage won't take
 goes on show without that label, under a notice that points to Copy link, and any earlier version
 stays saved. If Forget fails, the town stays listed, and the page says so. This is only tested.
 
 **A saved town that can be read is never lost because another can't.** The page lists those that it
-can read, and says that something else couldn't be. Text that isn't a JSON list, such as one that's
-cut short, has no towns that can be read. The next save or Forget keeps the readable towns, and copies
-the damaged text to the key `towns.unread` (then `towns.unread.2`, and so on), which ends the notice.
-If there's no room for that copy, the save or Forget fails. This is only tested.
+can read, and says that something else couldn't be. But if the saved list itself is broken, as when
+it's cut short, none of its towns can be read. The next save or Forget keeps the readable towns, and
+copies the damaged text to the storage key `towns.unread` (then `towns.unread.2`, and so on), which
+ends the notice. If there's no room for that copy, the save or Forget fails. This is only tested.
 
 The controls, the editor's questions and layout, and how sums are written, are only tested. So are the
 figures and tags on the canvas: what they say, where they stand, and that they don't overlap. The
