@@ -13,7 +13,7 @@
   the formula.
 - **Hold the camera.** Ticked by mouse and keyboard, and during a glide. Held through a march, a drag,
   taxes, End to end and Back, and between towns with no income, one cent and $1 billion each.
-- **Pasting.** 33 tables, with counts near 2^63, percents at their limits, invisible characters,
+- **Pasting.** 34 tables, with counts near 2^63, percents at their limits, invisible characters,
   repeated lines and misleading "Mean" lines. Spreadsheet cells with quotes, blanks and too many columns.
 - **Saving and links.** 13 odd names, 8 broken links, two tabs editing one town, Back and a reload
   during an edit, and replacing a town and getting it back. Storage that was full, blocked, cleared or
