@@ -154,8 +154,8 @@ share one scale.
   When one doesn't, the camera pulls back just far enough for the walker at the lamp.
 - Only tested: that ticking the box takes the scale of that moment, and how long the hold lasts.
 
-**Holding the camera changes no income, time or figure.** With the box unticked, the street has the
-usual camera. This is only tested.
+**Holding the camera changes no income, time or figure.** With the box unticked, the street is drawn
+just as it was before the box was added. This is only tested.
 
 **The figures describe the parade that's on show.** A town with no income has no shadows, curve or
 shares. Its shares and its Gini coefficient are dashes, and its average walker is the first, at 0:00.
