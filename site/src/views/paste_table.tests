@@ -229,3 +229,71 @@ test "on a small phone, Cancel and Line them up keep their margin, whatever is s
   tab.scroll_by(css("dialog.editor h2"), 0.0, 1000.0)
   expect becomes_true(2s, () => margins(tab) == [25.0, 25.0])
 }
+
+const room_question = "Replace your saved Room 12?"
+
+// Saves Millbrook's rows as Room 12, and opens that in the editor.
+fn edit_room() -> BrowserTab {
+  tab = open_editor()
+  tab.type("Town name", "Room 12")
+  tab.click("Line them up")
+  tab.click("Edit the town")
+  tab
+}
+
+// How many people a new visit finds in a saved town.
+fn saved_people(name: Str) -> Text {
+  tab = open_tab("/")
+  tab.type("Town", "{name} (saved)")
+  tab.value("Walker at the lamp")
+}
+
+test "a table asks before it replaces the town that's being edited, even once its rows are changed" {
+  set_time_limit(120s)
+  tab = edit_room()
+  paste_table(tab, "Under $40,000 | 6")
+  tab.click("Line them up")
+  expect tab.is_visible(room_question)
+  tab.click("Keep editing")
+  expect editor_rows(tab) == ["Under $40,000 | 6 | $0 | $40,000 | "]
+  expect saved_people("Room 12") == "400"
+
+  tab.type("People, row 1", "7")
+  tab.click("Line them up")
+  expect tab.is_visible(room_question)
+  tab.click("Keep editing")
+  tab.type("Town name", "Six")
+  tab.click("Line them up")
+  expect tab.count(css("dialog")) == 0
+  expect (saved_people("Room 12"), saved_people("Six")) == ("400", "7")
+}
+
+test "a table replaces a saved town on a yes, and an edit or an identical table needs none" {
+  set_time_limit(120s)
+  tab = edit_room()
+  tab.type("People, row 1", "41")
+  tab.click("Line them up")
+  expect tab.count(css("dialog")) == 0 and saved_people("Room 12") == "401"
+
+  tab.click("Edit the town")
+  paste_table(tab, "Under $40,000 | 6")
+  tab.click("Line them up")
+  expect tab.is_visible(room_question)
+  tab.click("Replace")
+  expect saved_people("Room 12") == "6"
+
+  tab.click("Edit the town")
+  paste_table(tab, "Under $40,000 | 6")
+  tab.click("Line them up")
+  expect tab.count(css("dialog")) == 0 and saved_people("Room 12") == "6"
+}
+
+test "a table asks before it replaces a town that this tab didn't hear being saved" {
+  tab = open_editor()
+  room = `[{"name":"Room 12","brackets":[{"name":"All","people":3,"from":5,"to":5}]}]`
+  tab.store(:local, "towns", room, is_heard: false)
+  tab.type("Town name", "Room 12")
+  paste_table(tab, "Under $40,000 | 6")
+  tab.click("Line them up")
+  expect tab.is_visible(room_question) and saved_people("Room 12") == "3"
+}
