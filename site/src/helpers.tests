@@ -85,3 +85,14 @@ pub fn editor_rows(tab: BrowserTab) -> List<Text> {
     labels.map(label => tab.value("{label}, row {position + 1}")).join(" | ")
   })
 }
+
+// A table is written here with " | " for a tab, and " / " for a new line.
+pub fn tabbed(written: Str) -> Text { written.replace(" | ", "\t").replace(" / ", "\n") }
+
+pub fn paste_table(tab: BrowserTab, written: Str, town_mean: Str = "") {
+  tab.click("Paste a table")
+  tab.type("Your table", "")
+  tab.paste("Your table", tabbed(written))
+  tab.type("The town's mean income", town_mean)
+  tab.click("Use this table")
+}

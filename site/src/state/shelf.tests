@@ -1,6 +1,6 @@
 import json
 import test_tabs { BrowserTab, css, open_blank_tab, open_tab }
-import ../helpers { enter_town }
+import ../helpers { enter_town, paste_table }
 import ../rules/census { Bracket }
 
 with test_tabs
@@ -129,6 +129,54 @@ test "without a question, a saved town is only ever replaced by an edit of itsel
   tab = open_tab("/")
   for subset in 0..(1 << Detour.all.size) {
     check_saving(tab, Detour.all.filter(detour => (subset >> Int(detour)) % 2 == 1), name)
+  }
+}
+
+// What can happen to the editor's rows, or to the town that they came from.
+type Step = use_table | use_refused_table | paste_cells | clear | save_unheard
+
+fn take_step(tab: BrowserTab, step: Step) {
+  match step {
+    :use_table => {
+      paste_table(tab, "Under $9 | 6")
+      if tab.is_visible("Replace") { tab.click("Replace") }
+    }
+    :use_refused_table => {
+      paste_table(tab, "Under $9 | some")
+      tab.click("Back to the rows")
+    }
+    :paste_cells => tab.paste("People, row 1", "8\t5")
+    :clear => {
+      tab.click("Start from nothing")
+      if tab.is_visible("Discard") { tab.click("Discard") }
+    }
+    :save_unheard => tab.store(:local, "towns", json.encode([town_of("B", 3)]), is_heard: false)
+  }
+}
+
+test "after any two steps, only a saved town's own rows replace it without a question" {
+  set_time_limit(120s)
+  first = each(Step.all)
+  tab = open_tab("/")
+  for second in Step.all {
+    tab.store(:local, "towns", json.encode([town_of("B", 2)]))
+    tab.type("Town", "B (saved)")
+    tab.click("Edit the town")
+    for step in [first, second] { take_step(tab, step) }
+    tab.type("Town name", "B")
+    tab.paste("People, row 1", "9\t5")
+    before = stored(tab)
+    tab.click("Line them up")
+
+    is_edit = [first, second].all(step => step is :use_refused_table | :paste_cells)
+    expect (second, tab.is_visible("Replace your saved B?")) == (second, not is_edit)
+    if not is_edit {
+      tab.click("Keep editing")
+      expect stored(tab) == before
+      for button in ["Line them up", "Replace"] { tab.click(button) }
+    }
+
+    expect stored(tab).values() == [9]
   }
 }
 

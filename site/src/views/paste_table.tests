@@ -1,23 +1,12 @@
 import test_tabs { BrowserTab, becomes_true, css, open_blank_tab, open_tab }
-import ../helpers { editor_rows, has_shadow, ink }
+import ../helpers { editor_rows, has_shadow, ink, paste_table, tabbed }
 
 with test_tabs
-
-// A table is written here with " | " for a tab, and " / " for a new line.
-fn tabbed(written: Str) -> Text { written.replace(" | ", "\t").replace(" / ", "\n") }
 
 fn open_editor() -> BrowserTab {
   tab = open_tab("/")
   tab.click("Edit the town")
   tab
-}
-
-fn paste_table(tab: BrowserTab, written: Str, town_mean: Str = "") {
-  tab.click("Paste a table")
-  tab.type("Your table", "")
-  tab.paste("Your table", tabbed(written))
-  tab.type("The town's mean income", town_mean)
-  tab.click("Use this table")
 }
 
 fn total_and_time(tab: BrowserTab) -> (Text, Text) {
