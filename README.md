@@ -81,6 +81,8 @@ a count or a percent (with %), and perhaps the bracket's mean.
   cent, halves up. The table is refused if that's below its lowest income. No mean is ever guessed.
 - A refused table changes nothing. An accepted one replaces the rows, after a question if they've been
   changed, and the editor says what it scaled, passed over, left out and worked out.
+- Once a table has filled the rows, Line them up asks before it replaces any different saved town of
+  that name, even the one that's being edited, and even if the rows are then changed by hand.
 
 ## Its rules
 
@@ -167,6 +169,9 @@ shares. Its shares and its Gini coefficient are dashes, and its average walker i
 goes on show without that label, under a notice that points to Copy link, and any earlier version
 stays saved. If Forget fails, the town stays listed, and the page says so. This is only tested.
 
+**A pasted table never replaces a saved town without asking.** Declining keeps the editor as it is,
+and saves nothing. This is only tested.
+
 **A saved town that can be read is never lost because another can't.** The page lists those that it
 can read, and says that something else couldn't be. But if the saved list itself is broken, as when
 it's cut short, none of its towns can be read. The next save or Forget keeps the readable towns, and
@@ -199,7 +204,8 @@ look of the scenery, and the table's colors, have only been checked by eye.
   mean is typed. If the table gives two different means for the town, and one is needed, it's refused.
   An open bracket that's left out doesn't count as lacking a mean.
 - A table's text is kept until the editor is closed or cleared, and counts as a change to ask about.
-  Line them up takes only the rows, and doesn't ask. Rows that a table filled count as changed.
+  Line them up takes only the rows, and doesn't ask about that text. Rows that a table filled count
+  as changed.
 - A held camera pulls back at once, as a shadow that wouldn't fit begins to show, and not gradually as
   the usual one does. So the held scale lasts for as long as it can.
 - A held camera doesn't pull back for the mean's line. If that's above the picture, its tag stays at

@@ -30,7 +30,7 @@ pub table Field | label: Str       | hint: Str {
   mean          | "Mean income"    | "If known"
 }
 
-// `source` is the town that it was filled in from, unless it was started from nothing.
+// `source` is the town that its rows came from, unless they came from a table or from nothing.
 pub data Draft { name: Text, rows: List<Row>, source: Census? = none }
 
 // `cell` is the id of the row to mend, and its field.

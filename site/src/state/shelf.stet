@@ -20,7 +20,11 @@ pub live has_damaged_entry = @entries is some(all) and all.size > @towns.size
 // The last town to be entered, if storage wouldn't take it.
 var refused: Census? = none
 
-pub fn named(name: Str) -> Census? { @towns.first_where(town => town.name == name) }
+// The town that a save under this name would replace, even if this tab hasn't heard of it.
+pub fn named(name: Str) -> Census? {
+  @saved = stored_text()
+  @towns.first_where(town => town.name == name)
+}
 
 pub fn has_refused(town: Census) -> Bool { @refused == town and not @towns.has(town) }
 

@@ -83,7 +83,8 @@ pub view Editor(town: Census, on.close) {
 
   // If the rows can't be lined up yet, that's said at once.
   fn fill(filling: Filling) {
-    (@typed.rows, @notes, @is_pasting) = (filling.rows, filling.notes, false)
+    @typed = Draft { name: @typed.name, rows: filling.rows }
+    (@notes, @is_pasting) = (filling.notes, false)
     @was_refused = problem_in(@typed) is not none
   }
 
@@ -192,7 +193,7 @@ fn may_forget(town: Census, has_changes: Bool) -> Bool {
   )
 }
 
-// Asks before replacing any saved town but the one that's being edited.
+// Asks before replacing any saved town but the one that the rows came from.
 fn may_save(entered: Census, source: Census?) -> Bool {
   namesake = shelf.named(entered.name) else return true
   if source == namesake or namesake == entered { return true }

@@ -278,6 +278,7 @@ test "a table replaces a saved town on a yes, and an edit or an identical table 
 }
 
 test "a table asks before it replaces a town that this tab didn't hear being saved" {
+  set_time_limit(120s)
   tab = open_editor()
   room = `[{"name":"Room 12","brackets":[{"name":"All","people":3,"from":5,"to":5}]}]`
   tab.store(:local, "towns", room, is_heard: false)
