@@ -61,6 +61,44 @@ test "only brackets with walkers count toward the limit" {
   expect complaint(fifty + "$10+ | 1") == "That's 51 brackets. A town can have up to 50."
 }
 
+// The two lines that a table is refused for, if it's refused as overlapping.
+fn overlapping_lines(written: Str, town_mean: Str = "") -> (Int, Int)? {
+  (start, rest) = complaint(written, town_mean: town_mean).cut_text(" overlaps line ")
+  later = try start.strip_prefix("Line ")
+  (try later.cut(':').0.to_int(), try (try rest).cut(',').0.to_int())
+}
+
+test "a table is refused by the first line that overlaps an earlier one, and the first of those" {
+  (written, later, earlier) = each(
+    ("Under $25,000 | 50 / Under $50,000 | 80 / Under $100,000 | 100", 2, 1),
+    ("Under $10 | 50% / Under $20 | 100%", 2, 1),
+    ("Under $10 | 5 / $9.99 to $20 | 5", 2, 1),
+    ("Income | People / $20 to $30 | 5 / Under $10 | 5 / $5 to $25 | 5", 4, 2),
+    ("$5+ | 5 / $1,000,000,000+ | 5", 2, 1),
+    ("$1,000,000,000+ | 5 / $1,000,000,000+ | 5", 2, 1),
+    ("Under $10 | 1,000,000 / $5 to $5 | 1", 2, 1),
+  )
+  expect overlapping_lines(written) == (later, earlier)
+}
+
+test "a line with nobody in it overlaps nothing" {
+  expect people("Under $10 | 5 / Under $20 | 0") == ["5"]
+  expect people("Under $20 | 0.0% / Under $10 | 100%") == ["10,000"]
+}
+
+test "an overlap is reported after an unreadable line, and before anything else" {
+  twice = "Under $10 | 5 / Under $10 | 5"
+  expect complaint("{twice} / $10 to $20 | (X)").starts_with("Line 3: “(X)” isn't")
+  other_fault = each(
+    "$10 to $20 | 5%",
+    "$10 to $20 | {Int.max_value()}",
+    "$10 to $20 | 1 | 21",
+    "$10+ | 1 / Mean | 90 / Mean | 95",
+    "$10 to $10 | 1 / ".repeat(50),
+  )
+  expect overlapping_lines("{twice} / {other_fault}", town_mean: each("", "0", "92k")) == (2, 1)
+}
+
 const two_rows = "Under $40,000 | 6 / $100,000+ | 4"
 
 test "the town's mean is the one that's typed, or else the one on a Mean line" {

@@ -287,3 +287,54 @@ test "a table asks before it replaces a town that this tab didn't hear being sav
   tab.click("Line them up")
   expect tab.is_visible(room_question) and saved_people("Room 12") == "3"
 }
+
+const subtotal = "$100,000 and over | 10 | $175,000 / "
+const with_subtotal = "Under $50,000 | 60 / $50,000 to $99,999 | 30 / {subtotal}"
+  + "$100,000 to $149,999 | 6 / $150,000 and over | 4 | $250,000"
+
+test "a table with a subtotal is refused, and is right without it" {
+  set_time_limit(120s)
+  tab = open_editor()
+  rows = editor_rows(tab)
+  paste_table(tab, with_subtotal)
+  expect tab.texts(css(".alert.danger")) == [
+    "Line 4: “$100,000 to $149,999” overlaps line 3, “$100,000 and over”. "
+      + "Take out subtotals and running totals.",
+  ]
+  expect tab.value("Your table") == tabbed(with_subtotal)
+  tab.click("Back to the rows")
+  expect rows.size == 10 and editor_rows(tab) == rows
+
+  paste_table(tab, with_subtotal.replace(subtotal, ""))
+  tab.click("Line them up")
+  expect tab.value("Walker at the lamp") == "100"
+  expect total_and_time(tab) == ("$5,499,982.00", "37:48")
+}
+
+test "brackets may overlap if they're pasted as cells, saved or linked" {
+  set_time_limit(120s)
+  tab = open_editor()
+  tab.click("Start from nothing")
+  tab.paste(
+    "People, row 1",
+    tabbed(
+      "60 | 0 | 50,000 / 30 | 50,000 | 99,999 / 10 | 100,000 | and over | 175,000 / "
+        + "6 | 100,000 | 149,999 / 4 | 150,000 | and over | 250,000"
+    ),
+  )
+  tab.click("Line them up")
+  later = open_tab("/")
+  later.type("Town", "Our town (saved)")
+  for shown in [tab, later, open_tab(tab.address(), browser: "student")] {
+    expect shown.value("Walker at the lamp") == "110"
+    expect total_and_time(shown) == ("$7,249,982.00", "38:10")
+  }
+}
+
+test "ranges that share just an end are lined up" {
+  tab = open_editor()
+  paste_table(tab, "$0 to $0 | 2 / Under $10 | 5 / $10 to $20 | 5 / $20+ | 1 | 30")
+  expect editor_rows(tab).size == 4
+  tab.click("Line them up")
+  expect (tab.value("Walker at the lamp"), total_and_time(tab).0) == ("13", "$130.00")
+}
