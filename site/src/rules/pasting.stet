@@ -93,7 +93,19 @@ fn Group.total(self) -> Int? {
   spread.even_total(@people, @entry.from, try @entry.to)
 }
 
+// One of them ends where the other starts, or below that.
+spec fn are_apart(a: Entry, b: Entry) -> Bool {
+  (a.to is some(highest) and highest <= b.from) or (b.to is some(highest) and highest <= a.from)
+}
+
 fn gather(entries: [Entry], edit notes: List<Text>) -> List<Group> {
+  // No two brackets overlap, so nobody is counted twice.
+  claim if succeeds {
+    every later, group in result {
+      every earlier in 0..later { are_apart(result[earlier].entry, group.entry) }
+    }
+  }
+
   walkers = count_walkers(entries, edit notes)
   var groups = List<Group>(), left_out = List<Text>()
   for at, entry in entries {

@@ -99,6 +99,55 @@ test "an overlap is reported after an unreadable line, and before anything else"
   expect overlapping_lines("{twice} / {other_fault}", town_mean: each("", "0", "92k")) == (2, 1)
 }
 
+// Few sums, so that ranges often share an end. A width of 3 stands for an open range.
+type Start = Int where 0 <= it <= 7
+type Width = Int where 0 <= it <= 3
+data Line { from: Start, width: Width, has_people: Bool }
+
+fn Line.to(self) -> Int? {
+  if @width == 3 { none } else { @from + @width }
+}
+
+fn Line.starts_below_top_of(self, other: Line) -> Bool {
+  other.to().map(to => @from < to) else true
+}
+
+fn first_overlap_by_hand(lines: [Line]) -> (Int, Int)? {
+  for later, a in lines {
+    for earlier, b in lines[..later] {
+      if a.has_people and b.has_people and a.starts_below_top_of(b) and b.starts_below_top_of(a) {
+        return (later + 1, earlier + 1)
+      }
+    }
+  }
+
+  none
+}
+
+test "a table is refused just if two lines overlap, and each line that doesn't is kept" (
+  drawn: List<Line>,
+) {
+  // A line that's refused is taken out again, so that the table grows.
+  var lines = List<Line>()
+  for next in drawn[..min(drawn.size, max_brackets)] {
+    lines.push(next)
+    written = lines
+      .map(line => {
+        range = line.to().map(to => "${line.from} to ${to}") else "${line.from}+"
+        "{range} | {if line.has_people { 1 } else { 0 }}"
+      })
+      .join(" / ")
+
+    expected = first_overlap_by_hand(lines)
+    expect overlapping_lines(written) == expected
+    if expected is not none {
+      _ = lines.pop()
+    } else if next.has_people {
+      expect people(written).size == lines.count(line => line.has_people)
+    }
+  }
+}
+
 const two_rows = "Under $40,000 | 6 / $100,000+ | 4"
 
 test "the town's mean is the one that's typed, or else the one on a Mean line" {
