@@ -71,13 +71,18 @@ a count or a percent (with %), and perhaps the bracket's mean.
   "$9 and over", "$9 or more" or "$9+", in any letter case. It names the bracket too.
 - A line whose first cell has no sum with a dollar sign is passed over. Any other line that can't be
   read, or has a fourth filled cell, refuses the table by its line number.
+- Ranges can't overlap, so subtotals and running totals have to be taken out. Two overlap if each
+  starts below the other's highest income, so two open ones always do. Sharing just an end is fine, and
+  a line whose count or percent is zero overlaps nothing. The refusal names the first line that
+  overlaps an earlier one, and the first such earlier line. Only an unreadable line is reported before
+  it. Rows that are typed, pasted as cells, saved or linked may overlap.
 - A table is also refused if nobody is in it, if it mixes counts and percents, or if its percents
   don't total from 99 to 101.
 - Counts that total 100,000 or less are kept. Larger counts, and percents, are scaled to 10,000
   walkers by the largest remainders, and the later line wins a tie. A bracket with no walkers is left
   out.
-- The town's mean is the one that's typed, or else the one on a line that starts with "Mean". If just
-  one open bracket lacks a mean, it gets the one that brings the walkers to the town's, to the nearest
+- The town's mean is the one that's typed, or else the one on a line that starts with "Mean". If
+  the open bracket lacks a mean, it gets the one that brings the walkers to the town's, to the nearest
   cent, halves up. The table is refused if that's below its lowest income. No mean is ever guessed.
 - A refused table changes nothing. An accepted one replaces the rows, after a question if they've been
   changed, and the editor says what it scaled, passed over, left out and worked out.
@@ -131,6 +136,12 @@ range.
 - Proved: that holds in every town, for open brackets too, and where brackets overlap.
 - Only tested: how that total is divided among its people, and so how tall an open bracket's giants
   are. It's also only tested that an open bracket is refused when its richest would pass $1 billion.
+
+**No two brackets of an accepted table overlap.**
+- Proved: of any two brackets that are kept, one ends at or below the other's start. The check for
+  overlaps refuses a table only if two lines with people in them do overlap.
+- Only tested: reading the ranges and their counts, writing them into the rows, which lines the
+  refusal names, and its order among the other refusals.
 
 **A scaled table has exactly 10,000 walkers,** and each bracket is less than one from its exact share.
 - Proved: scaling any counts or percents gives that.

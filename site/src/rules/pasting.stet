@@ -47,12 +47,11 @@ fn Pasted.town_means(self, asides: [Aside]) -> List<TownMean> {
   [TownMean { cents, line: none }]
 }
 
+// At most one bracket is open, since two would overlap.
 fn use_town_mean(edit groups: List<Group>, means: [TownMean], edit notes: List<Text>) {
   given = means.first() else return
-  lacking = groups.count(group => group.total() is none)
-  if lacking != 1 {
-    reason = if lacking == 0 { "no open bracket lacks" } else { "{lacking} open brackets lack" }
-    return notes.push("The town's mean wasn't used, since {reason} a mean.")
+  if groups.all(group => group.total() is not none) {
+    return notes.push("The town's mean wasn't used, since no open bracket lacks a mean.")
   }
 
   for other in means {
@@ -106,9 +105,18 @@ fn gather(entries: [Entry], edit notes: List<Text>) -> List<Group> {
     }
   }
 
+  refuse_overlaps(entries)
   walkers = count_walkers(entries, edit notes)
   var groups = List<Group>(), left_out = List<Text>()
   for at, entry in entries {
+    invariant every group in groups {
+      group.entry.amount.weight() != 0 and entries[..at].has(group.entry)
+    }
+
+    invariant every later, group in groups {
+      every earlier in 0..later { are_apart(groups[earlier].entry, group.entry) }
+    }
+
     if walkers[at] == 0 {
       left_out.push(entry.name)
     } else if entry.mean is some(mean) and not (entry.from <= mean <= (entry.to else mean)) {
@@ -126,20 +134,61 @@ fn gather(entries: [Entry], edit notes: List<Text>) -> List<Group> {
   groups
 }
 
+// Fails at the first line that overlaps an earlier one.
+fn refuse_overlaps(entries: [Entry]) {
+  claim succeeds == every later, entry in entries {
+    every earlier in 0..later { can_share_table(entries[earlier], entry) }
+  }
+
+  // These are kept lowest first, so that a long table needn't be compared pair by pair.
+  var taken = List<Entry>()
+  for position, entry in entries {
+    invariant every j in 0..taken.size {
+      every i in 0..j { taken[i].ceiling() <= taken[j].from }
+    }
+
+    invariant every earlier in entries[..position] {
+      earlier.amount.weight() == 0 or taken.has(earlier)
+    }
+
+    invariant every other in taken {
+      other.amount.weight() != 0 and entries[..position].has(other)
+    }
+
+    if entry.amount.weight() == 0 { continue }
+    start = taken.partition_point(other => other.ceiling() <= entry.from)
+    end = taken.partition_point(other => other.from < entry.ceiling())
+    if start < end and taken[start..end].min_by(other => other.line) is some(earlier) {
+      fail problem_at(
+        entry.line,
+        "“{entry.name}” overlaps line {earlier.line}, “{earlier.name}”. "
+          + "Take out subtotals and running totals.",
+      )
+    }
+
+    taken.insert(start, entry)
+  }
+}
+
+spec fn can_share_table(a: Entry, b: Entry) -> Bool {
+  a.amount.weight() == 0 or b.amount.weight() == 0 or are_apart(a, b)
+}
+
 const nobody = "The table has nobody in it. Each bracket needs a range with a dollar sign, a tab, "
   + "and then a count or a percent."
 
 fn count_walkers(entries: [Entry], edit notes: List<Text>) -> List<Int> {
+  claim if succeeds {
+    result.size == entries.size
+      and every at, entry in entries { entry.amount.weight() != 0 or result[at] == 0 }
+  }
+
   percents = entries.count(entry => entry.amount is :percent(_))
   if 0 < percents < entries.size {
     fail Problem { message: "The table mixes counts and percents. Use one or the other." }
   }
 
-  weights = entries.map(entry => match entry.amount {
-    :count(count) => count
-    :percent(percent) => percent.units
-  })
-
+  weights = entries.map(entry => entry.amount.weight())
   var total = 0
   for weight in weights {
     total = total.checked_add(weight)

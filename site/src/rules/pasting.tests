@@ -56,9 +56,9 @@ test "a mean outside its range refuses the table, unless that bracket is left ou
 }
 
 test "only brackets with walkers count toward the limit" {
-  fifty = "Under $10 | 1 / ".repeat(50)
-  expect people(fifty + "$10+ | 0").size == 50
-  expect complaint(fifty + "$10+ | 1") == "That's 51 brackets. A town can have up to 50."
+  fifty = List.filled_by(50, at => "${at} to ${at + 1} | 1 / ").join("")
+  expect people(fifty + "$50+ | 0").size == 50
+  expect complaint(fifty + "$50+ | 1") == "That's 51 brackets. A town can have up to 50."
 }
 
 // The two lines that a table is refused for, if it's refused as overlapping.
@@ -179,16 +179,11 @@ test "a table is refused if its open bracket can't have the mean that it would n
   expect complaint(two_rows, town_mean: "1,000,000,000").contains("is over $1,000,000,000")
 }
 
-test "the town's mean isn't used unless just one open bracket with walkers lacks a mean" {
-  (written, reason) = each(
-    ("Under $10 | 5", "no open bracket lacks"),
-    ("Under $10 | 5 / $10+ | 5 | 20", "no open bracket lacks"),
-    ("Under $10 | 5 / $10+ | 0", "no open bracket lacks"),
-    ("$5+ | 5 / $10+ | 5", "2 open brackets lack"),
-  )
+test "the town's mean isn't used unless an open bracket with walkers lacks a mean" {
+  written = each("Under $10 | 5", "Under $10 | 5 / $10+ | 5 | 20", "Under $10 | 5 / $10+ | 0")
   filled = fill(written, town_mean: "30")
   expect filled.rows == fill(written).rows
-  expect filled.notes.last() == "The town's mean wasn't used, since {reason} a mean."
+  expect filled.notes.last() == "The town's mean wasn't used, since no open bracket lacks a mean."
 }
 
 test "half a cent goes up, and less goes down" {
@@ -204,7 +199,8 @@ test "once they're lined up, no other cent would bring the walkers nearer the to
   (plain, centered, open) = (Int(crowds.0), Int(crowds.1), Int(crowds.2) + 1)
   town_mean = 100_000 + Int(extra)
   written =
-    "Under {money(to)} | {plain} / $1 to $9 | {centered} | 2.07 / $5+ | 3 | 7 / $9+ | {open}"
+    "$9 to {money(900 + Int(to))} | {plain} / $1 to $5 | {centered} | 2.07 / $5 to $9 | 3 | 7 / "
+      + "$700+ | {open}"
   rows = fill(written, town_mean: money(town_mean)).rows
   parade = Town(Draft { name: "Test", rows }.to_census()).parade
   expect -open < 2 * (parade.total() - town_mean * parade.people()) <= open
@@ -216,7 +212,13 @@ test "no mix of cells can cause a panic" (lines: List<(Piece, Piece, Piece)>, no
   ranges = ["$0+", "$1+", "$1,000,000,000+", "Under $1,000,000,000", "Mean", noise[..]]
   counts = ["0", "1", "99,999", "1,000,000,000", "9000000000000000000", "100%"]
   means = ["", "", "", "0", "1", "1,000,000,000"]
-  written = lines.map(((a, b, c)) => "{ranges[a]} | {counts[b]} | {means[c]}").join(" / ")
+  var written = ""
+  for (a, b, c) in lines {
+    // A line that overlaps is taken out again, or few tables would get any further.
+    longer = "{written}{ranges[a]} | {counts[b]} | {means[c]} / "
+    if overlapping_lines(longer) is none { written = longer }
+  }
+
   _ = Town(Draft { name: "Test", rows: fill(written).rows }.to_census()) catch _ { return }
 }
 
@@ -224,12 +226,13 @@ test "a scaled table's rows have 10,000 walkers, each less than one from its sha
   drawn: (u32, u32, u8, u8),
 ) {
   counts = [Int(drawn.0) + 100_001, Int(drawn.1), Int(drawn.2), Int(drawn.3)]
-  lines = List.filled_by(counts.size, at => "Under ${at} | {counts[at]}")
+  lines = List.filled_by(counts.size, at => "${at} to ${at + 1} | {counts[at]}")
   brackets = Draft { name: "Test", rows: fill(lines.join(" / ")).rows }.to_census().brackets
   expect brackets.sum(bracket => bracket.people) == 10_000
   for at, count in counts {
-    walkers =
-      brackets.filter(bracket => bracket.name == "Under ${at}").sum(bracket => bracket.people)
+    walkers = brackets
+      .filter(bracket => bracket.name == "${at} to ${at + 1}")
+      .sum(bracket => bracket.people)
     expect (walkers * counts.sum() - 10_000 * count).abs() < counts.sum()
   }
 }

@@ -9,8 +9,19 @@ pub type Percent = Decimal(16)
 
 pub type Amount = count(Int) | percent(Percent)
 
+pub fn Amount.weight(self) -> Int {
+  match self {
+    :count(count) => count
+    :percent(percent) => percent.units
+  }
+}
+
 // A line that gives a bracket. With no `to`, it's open at the top.
 pub data Entry { line: Int, name: Text, from: Income, to: Income?, amount: Amount, mean: Income? }
+  where from <= (to else from)
+
+// Its highest income, or if it's open, a sum that's above every income.
+pub fn Entry.ceiling(self) -> Int { @to else max_income + 1 }
 
 // Any other line that isn't blank. If it starts with "Mean", `means` has the sums that are on it.
 pub data Aside { line: Int, name: Text, means: List<Income> }

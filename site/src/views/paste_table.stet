@@ -29,7 +29,8 @@ pub view PasteTable(edit pasted: Pasted, has_changed_rows: Bool, on.fill: Fillin
       <h2>"Paste a published table"</h2>
       <p class="muted">
         "Each line has a range, a count or a percent, and perhaps the bracket's mean, with tabs "
-        "between them. Headings and totals can stay in. For example:"
+        "between them. Headings and a “Total” line can stay in. Ranges can't overlap, so take out "
+        "subtotals and running totals. For example:"
       </p>
       <pre>{example}</pre>
       <label>

@@ -178,10 +178,23 @@ test "a table and its notes fit a phone" {
   expect not tab.overflows_horizontally(css("dialog, pre"))
 }
 
-test "the largest table, with every bracket open, keeps every cent" {
+test "the largest table keeps every cent" {
   set_time_limit(120s)
   tab = open_editor()
-  paste_table(tab, "$900,000,000+ | 2,000 | 910,000,000.01 / ".repeat(50))
+  closed = List.filled_by(49, at => "${at * 18_000_000} to ${(at + 1) * 18_000_000} | 2,000 / ")
+  paste_table(tab, "{closed.join("")}$900,000,000+ | 2,000 | 910,000,000.01")
+  tab.click("Line them up")
+  tab.type("Flat tax", "33")
+  expect tab.texts(css(".accounts dd"))[..2] == ["$45,038,000,000,020.00", "$45,038,000,000,020.00"]
+}
+
+test "the most cells, with every bracket open, keep every cent" {
+  set_time_limit(120s)
+  tab = open_editor()
+  tab.paste(
+    "People, row 1",
+    tabbed("2,000 | 900,000,000 | and over | 910,000,000.01 / ".repeat(50)),
+  )
   tab.click("Line them up")
   tab.type("Flat tax", "33")
   expect tab.texts(css(".accounts dd"))[..2] == ["$91,000,000,001,000.00", "$91,000,000,001,000.00"]
@@ -289,6 +302,7 @@ test "a table asks before it replaces a town that this tab didn't hear being sav
 }
 
 const subtotal = "$100,000 and over | 10 | $175,000 / "
+
 const with_subtotal = "Under $50,000 | 60 / $50,000 to $99,999 | 30 / {subtotal}"
   + "$100,000 to $149,999 | 6 / $150,000 and over | 4 | $250,000"
 
