@@ -1,5 +1,5 @@
 // Ways for the page tests to read the canvas, and to enter a town.
-import test_tabs { BrowserTab, TestColor, css }
+import test_tabs { BrowserTab, TestColor, css, open_blank_tab }
 import ./drawing/lettering { Lettering }
 import ./drawing/pen { Pen }
 
@@ -95,4 +95,12 @@ pub fn paste_table(tab: BrowserTab, written: Str, town_mean: Str = "") {
   tab.paste("Your table", tabbed(written))
   tab.type("The town's mean income", town_mean)
   tab.click("Use this table")
+}
+
+pub fn open_phone(width: Int = 375, height: Int = 667) -> BrowserTab {
+  tab = open_blank_tab()
+  tab.add_touch_screen()
+  tab.resize(width, height)
+  tab.visit("/")
+  tab
 }

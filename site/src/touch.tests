@@ -1,0 +1,66 @@
+import test_tabs { BrowserTab, css, wait }
+import ./helpers { open_phone, plot_point }
+
+with test_tabs
+
+const slider = "Walker at the lamp"
+
+// Takes a finger from the middle of a target through these offsets, and lifts it. Returns whether
+// the page scrolled.
+fn swipe(tab: BrowserTab, target: Str, offsets: [(F64, F64)]) -> Bool {
+  box = tab.bounding_box(target)
+  (x, y) = (box.width / 2.0, box.height / 2.0)
+  tab.finger_down(target, x, y)
+  top = tab.bounding_box(css("main")).y
+  for (right, down) in offsets { tab.finger_move(target, x + right, y + down) }
+  tab.finger_up()
+  tab.bounding_box(css("main")).y != top
+}
+
+fn walker(tab: BrowserTab) -> Int { tab.value(slider).to_int() else panic("it's a number") }
+
+test "a swipe up the picture scrolls the page, and the walkers keep coming" {
+  set_time_limit(120s)
+  tab = open_phone()
+  tab.set_frame_rate(4)
+  tab.tap("Start the parade")
+  expect swipe(tab, css("canvas"), [(0.0, -80.0)])
+  expect tab.is_visible("Pause")
+  earlier = walker(tab)
+  wait(2s)
+  expect walker(tab) > earlier + 5
+}
+
+test "a swipe up the curve keeps the reader's place, and a tap still moves it" {
+  set_time_limit(120s)
+  tab = open_phone()
+  tab.set_reduced_motion(true)
+  for button in ["End to end", "Average"] { tab.tap(button) }
+  tab.focus("Town")
+  expect swipe(tab, css("canvas"), [(each(0.0, 8.0), -80.0)])
+  expect tab.texts(css(".caption strong")) == ["The poorest 86% hold 36.3% of the income."]
+  expect walker(tab) == 344
+
+  tab.finger_down(css("canvas"), plot_point(tab, 0.75, 0.0).0, 200.0)
+  tab.finger_up()
+  expect walker(tab) == 300
+}
+
+test "a swipe that starts on a slider scrolls the page, and leaves the slider alone" {
+  set_time_limit(120s)
+  tab = open_phone()
+  for name in [slider, "Flat tax", "Equal dividend"] {
+    earlier = tab.value(name)
+    expect swipe(tab, name, [(0.0, -80.0)])
+    expect (name, tab.value(name)) == (name, earlier)
+  }
+}
+
+test "a finger that goes sideways drags the street" {
+  set_time_limit(120s)
+  tab = open_phone()
+  tab.set_reduced_motion(true)
+  tab.tap("Middle")
+  expect not swipe(tab, css("canvas"), [(150.0, 0.0)])
+  expect walker(tab) == 198
+}
