@@ -1,4 +1,4 @@
-import test_tabs { BrowserTab, css, wait }
+import test_tabs { BrowserTab, becomes_true, css, wait }
 import ./helpers { open_phone, plot_point }
 
 with test_tabs
@@ -63,4 +63,41 @@ test "a finger that goes sideways drags the street" {
   tab.tap("Middle")
   expect not swipe(tab, css("canvas"), [(150.0, 0.0)])
   expect walker(tab) == 198
+}
+
+// Straight, slanted, nearly diagonal, slow, and with a wobble to the side first.
+const scrolls: List<List<(F64, F64)>> = [
+  [(0.0, -60.0)],
+  [(-30.0, -300.0)],
+  [(180.0, -200.0)],
+  [(1.0, -10.0), (2.0, -20.0), (4.0, -40.0)],
+  [(13.0, 0.0), (0.0, -60.0)],
+]
+
+// The controls are read from the page, so that one that's added later is tried too.
+test "wherever a scroll starts, and however it goes, it does nothing else" {
+  set_time_limit(120s)
+  (scene, offsets) = (each("Past the lamp", "End to end"), each(scrolls))
+  tab = open_phone(height: 1200)
+  tab.set_reduced_motion(true)
+  tab.set_frame_rate(4)
+  for button in [scene, "Average"] { tab.tap(button) }
+  page = css("main")
+  controls = tab.bounding_boxes(css(".hall :is(canvas, input, button, select, [role=tab])"))
+
+  // A march would show if it were stopped, and a parade at rest if it were started or moved.
+  for is_marching in [false, true] {
+    if is_marching { tab.tap("March on") }
+    for box in controls {
+      shown = tab.screen()
+      (x, y) = (box.x + box.width / 3.0, box.y + box.height / 2.0)
+      tab.finger_down(page, x, y)
+      for (right, down) in offsets { tab.finger_move(page, x + right, y + down) }
+      tab.finger_up()
+      expect tab.bounding_box(page).y < 0.0
+      expect tab.screen() == shown and tab.is_visible("Pause") == is_marching
+      tab.scroll_by(page, 0.0, -2000.0)
+      expect becomes_true(2s, () => tab.bounding_box(page).y == 0.0)
+    }
+  }
 }
