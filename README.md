@@ -22,6 +22,8 @@ top would look alike. To compare two towns with no pulling back, hold at the ric
 ## Using it
 
 - **Start the parade,** or move through it by the slider, by the four stops, or by dragging the street.
+  A finger that scrolls the page does nothing else, even if it starts on the picture or on a slider. So
+  those follow a finger once it has gone 16 pixels, more sideways than up or down, or when it lifts.
 - **Hold the camera** keeps the street at the scale that it has when the box is ticked, so that the
   ruler stays put and shadows can be compared by eye. See below.
 - **Drag the tax or the dividend.** All the tax is paid back out, so either one settles the other. A
@@ -169,6 +171,9 @@ share one scale.
 
 **Holding the camera changes no income, time or figure.** With the box unticked, the street is drawn
 just as it was before the box was added. This is only tested.
+
+**Scrolling the page never starts, stops or moves the parade,** or changes the tax. This is only
+tested, with emulated touches.
 
 **The figures describe the parade that's on show.** A town with no income has no shadows, curve or
 shares. Its shares and its Gini coefficient are dashes, and its average walker is the first, at 0:00.

@@ -1,7 +1,6 @@
 .policy { display: flex; flex-direction: column; gap: 0.6rem; padding: 1rem 1.15rem }
 
 label { gap: 0 }
-input { max-width: none }
 .setting, .accounts div { display: flex; align-items: baseline; justify-content: space-between; gap: 0.5rem }
 .setting b { font-size: 1.2rem; font-variant-numeric: tabular-nums; color: var(--gold) }
 

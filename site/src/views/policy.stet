@@ -3,6 +3,7 @@ import ../rules/sliders
 import ../rules/tax { Percent }
 import ../rules/words { exact_money, money }
 import ../state/lesson
+import ./range_input { RangeInput }
 
 const most_dividend_notches = 200
 
@@ -21,14 +22,13 @@ view TaxSlider() {
 
   <label>
     <span class="setting">"Flat tax "<b>{@shown}</b></span>
-    <input
-      type="range"
+    <RangeInput
       aria-label="Flat tax"
       aria-valuetext={@shown}
       min="0"
       max="100"
-      value={sliders.tax_notch(lesson.rate)}
-      on.input={lesson.enact(:tax(Percent.of(value) else return))}
+      notch={sliders.tax_notch(lesson.rate)}
+      on.slide={lesson.enact(:tax(Percent.of(value) else return))}
     />
   </label>
 }
@@ -42,14 +42,13 @@ view DividendSlider() {
 
   <label>
     <span class="setting">"Equal dividend "<b>{@shown}</b></span>
-    <input
-      type="range"
+    <RangeInput
       aria-label="Equal dividend"
       aria-valuetext={@shown}
       min="0"
       max={@last}
-      value={sliders.dividend_notch(lesson.payout.dividend, lesson.rate, @step, @last)}
-      on.input={lesson.enact(:dividend(value * @step))}
+      notch={sliders.dividend_notch(lesson.payout.dividend, lesson.rate, @step, @last)}
+      on.slide={lesson.enact(:dividend(value * @step))}
     />
   </label>
 }

@@ -11,6 +11,7 @@ import ../state/hold
 import ../state/lesson
 import ../state/playback
 import ../state/scene
+import ./swipes { Swipes }
 
 const pixels_per_walker = 50.0
 
@@ -19,6 +20,7 @@ pub view Stage() {
   var size = (0.0, 0.0)
   var density = 1.0
   var pointers = gestures.Pointers.new()
+  var swipes = Swipes()
 
   live description = match scene.shown {
     :street => "The residents pass a lamp, with shadows as tall as their incomes"
@@ -65,17 +67,31 @@ pub view Stage() {
     }
   }
 
+  // The first motion also covers any moves that were held back while a finger might have scrolled.
+  fn follow(event: PointerEvent) {
+    if @pointers.move(event) is some(motion) { drag(motion, @size) }
+  }
+
   <canvas
     role="img"
     aria-label={@description}
     on.mount={watch(element)}
-    on.pointerdown={@pointers.press(event)}
-    on.pointermove={if @pointers.move(event) is some(motion) { drag(motion, @size) }}
+    on.pointerdown={
+      @swipes.press(event)
+      @pointers.press(event)
+    }
+    on.pointermove={
+      @swipes.move(event)
+      if not @swipes.may_scroll(event) { follow(event) }
+    }
     on.pointerup={
+      if @swipes.may_scroll(event) { follow(event) }
+      @swipes.end(event)
       if @pointers.lift(event) and scene.shown == :curve { point_at_curve(event.x, @size) }
       playback.let_go()
     }
     on.pointercancel={
+      @swipes.end(event)
       @pointers.cancel(event)
       playback.let_go()
     }

@@ -9,7 +9,7 @@
 
 /* The marks are placed along the line that the middle of the slider's thumb follows. */
 .track { position: relative; flex: 1; margin-inline: 8px }
-.track input { position: relative; display: block; width: calc(100% + 16px); max-width: none; margin-inline: -8px }
+.track :global(input) { position: relative; width: calc(100% + 16px); margin-inline: -8px }
 .track i { position: absolute; top: 50%; translate: -50% -50%; height: 1.2rem }
 
 i { width: 4px; height: 0.9rem; border-radius: 2px }

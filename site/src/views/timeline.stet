@@ -5,6 +5,7 @@ import ../state/hold
 import ../state/lesson
 import ../state/playback { Speed }
 import ../state/scene
+import ./range_input { RangeInput }
 
 pub view Timeline() {
   live average = lesson.payout.after.average_walker()
@@ -14,13 +15,12 @@ pub view Timeline() {
     <div class="track">
       <Mark place={@middle} class="middle"/>
       <Mark place={@average} class="average"/>
-      <input
-        type="range"
+      <RangeInput
         aria-label="Walker at the lamp"
         min="1"
         max={lesson.people}
-        value={playback.place + 1}
-        on.input={playback.jump_to(value - 1)}
+        notch={playback.place + 1}
+        on.slide={playback.jump_to(value - 1)}
       />
     </div>
     <p class="clock">
