@@ -163,6 +163,33 @@ test "the town's mean is the one that's typed, or else the one on a Mean line" {
   ]
 }
 
+test "a Mean line needs no tab before its sum" {
+  written = "{two_rows} / {each("Mean income: $92,000", "MEAN $92,000")}"
+  expect fill(written).rows[1].mean == "$200,000"
+  expect complaint("{written} / Mean | 95,000").starts_with("Line 4: That's a second mean")
+}
+
+test "a Mean line with no tab is passed over if a mean is typed" {
+  filled = fill("{two_rows} / Mean income: $92,000", town_mean: "$100,000")
+  expect filled.rows[1].mean == "$220,000" and filled.notes.has("Passed over: “Mean income:”.")
+}
+
+test "any other Mean line with a sum in its first cell is refused by its number" {
+  line = each(
+    "Mean of those over $100,000 | 250,000",
+    "Mean: $92,000 or $95,000",
+    "Mean: $92,000 | a year",
+    "Mean: $92,000 a year",
+    "Mean: $92,000.",
+    "Mean: $92k",
+    "Mean: $92,000-95,000",
+    "Means: $92,000",
+    "Median: $92,000",
+  )
+  expect complaint("{two_rows} / {line}")
+    .starts_with("Line 3: “{line.cut_text(" | ").0}” isn't a range")
+}
+
 test "a town's mean that's unclear refuses the table" {
   expect complaint(two_rows, town_mean: "92k").starts_with("The town's mean must be a sum")
   twice = "{two_rows} / Mean income | 92,000 / Mean earnings | 95,000"

@@ -99,6 +99,15 @@ test "with no town's mean, an open row isn't lined up until it's given one" {
   expect total_and_time(tab) == ("$920,000.00", "36:00")
 }
 
+test "a Mean line with no tab gives the open bracket its mean" {
+  set_time_limit(120s)
+  tab = open_editor()
+  paste_table(tab, "{two_rows} / Mean income: $92,000")
+  expect tab.value("Mean income, row 2") == "$200,000"
+  tab.click("Line them up")
+  expect total_and_time(tab) == ("$920,000.00", "36:00")
+}
+
 test "a town's mean that's too low is refused, and can be mended" {
   tab = open_editor()
   paste_table(tab, two_rows, town_mean: "$50,000")
