@@ -70,3 +70,16 @@ test "any other line that can't be read is refused by its number" {
   )
   expect complaint("Income\tPeople\n\nUnder $10\t5\n{line}").starts_with("Line 4: ")
 }
+
+test "a Mean line that ends with its only sum reads just as it would with a tab" (cents: Size) {
+  within = cents % (max_income + 1)
+  for label in ["Mean", "MEAN:", " mean income -", "Mean, 2023 ($):", "Mean in US"] {
+    for sum in [money(within), words.exact_money(within), "$ {within / 100}", money(cents)] {
+      for (gap, ending) in [(" ", ""), ("", " "), ("\u{a0}", "\t\t\r\n")] {
+        expect Table.read("{label}{gap}{sum}{ending}") == Table.read("{label}\t{sum}{ending}")
+      }
+    }
+
+    expect Table.read("{label} {money(within)}").asides.map(aside => aside.means) == [[within]]
+  }
+}
