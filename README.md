@@ -86,6 +86,8 @@ a count or a percent (with %), and perhaps the bracket's mean.
 - The town's mean is the one that's typed, or else the one on a line that starts with "Mean". If
   the open bracket lacks a mean, it gets the one that brings the walkers to the town's, to the nearest
   cent, halves up. The table is refused if that's below its lowest income. No mean is ever guessed.
+- A "Mean" line needs no tab if it has just one filled cell, which ends with its only dollar sum, as
+  in "Mean income: $92,000". Any other with a dollar sum in its first cell refuses the table.
 - A refused table changes nothing. An accepted one replaces the rows, after a question if they've been
   changed, and the editor says what it scaled, passed over, left out and worked out.
 - Once a table has filled the rows, Line them up asks before it replaces any different saved town of

@@ -32,7 +32,7 @@ pub data Table { entries: List<Entry> = [], asides: List<Aside> = [] }
 pub fn Table.read(text: Str) -> Table {
   var found = Table {}
   for index, line in text.lines() {
-    cells = line.split('\t').list().map(cell => tidy(cell))
+    cells = read_cells(line)
     name = cells.first_where(cell => not cell.is_empty()) else continue
     if has_sum(cells[0]) {
       found.entries.push(read_entry(index + 1, cells))
@@ -52,6 +52,19 @@ pub fn Table.read(text: Str) -> Table {
 
 pub fn problem_at(line: Int, message: Str) -> Problem {
   Problem { message: "Line {line}: {message}" }
+}
+
+// A "Mean" line that's just one cell, and ends with its only sum, needs no tab before that sum.
+fn read_cells(line: Str) -> List<Text> {
+  cells = line.split('\t').list().map(cell => tidy(cell))
+  if not starts_with_mean(cells[0]) or cells[1..].any(cell => not cell.is_empty()) { return cells }
+
+  (label, some(ending)) = cells[0].cut_last('$') else return cells
+  if is_number(ending) and not has_sum(label) { [tidy(label), "${ending}"] } else { cells }
+}
+
+fn is_number(text: Str) -> Bool {
+  text.bytes.last() is some('0'..='9') and text.bytes.all(byte => byte is '0'..='9' | ',' | '.')
 }
 
 // A table that's copied from a web page often has no-break spaces, or a gap after a dollar sign.
