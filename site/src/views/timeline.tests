@@ -1,5 +1,5 @@
 import test_tabs { BrowserTab, css, open_tab, wait }
-import ../helpers { enter_eight }
+import ../helpers { enter_eight, open_phone }
 
 with test_tabs
 
@@ -79,4 +79,24 @@ test "when a full tax moves the average walker, the stop and the mark follow the
   tab.click("Average")
   expect tab.value(slider) == "3"
   expect tab.texts(css(".clock strong, .verdict strong")) == ["15:00", "15:00"]
+}
+
+test "on a narrow screen, the four stops are whole, inside their panel and easy to tap" {
+  set_time_limit(120s)
+  (width, is_touch) = (each(320, 344, 375), each(true, false))
+  tab = if is_touch { open_phone(width: width, height: 568) } else { open_tab("/") }
+  tab.resize(width, 568)
+  panel = tab.bounding_box(css(".theater"))
+  for stop in ["Poorest", "Middle", "Average", "Richest"] {
+    box = tab.bounding_box(stop)
+    expect panel.x <= box.x and box.x + box.width <= panel.x + panel.width
+    expect not tab.overflows_horizontally(stop)
+    expect box.height >= if is_touch { 44.0 } else { 32.0 }
+  }
+
+  tab.set_reduced_motion(true)
+  for (stop, number) in [("Middle", "201"), ("Richest", "400")] {
+    tab.tap(stop)
+    expect tab.value(slider) == number
+  }
 }
