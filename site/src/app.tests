@@ -1,6 +1,6 @@
 // The page as a whole, with towns at its limits and people who press anything.
 import test_tabs { css, open_tab, wait }
-import ./helpers { crimson, enter_town, has_shadow }
+import ./helpers { crimson, enter_town, has_shadow, open_phone }
 
 with test_tabs
 
@@ -57,6 +57,23 @@ test "the page fits a phone, even with the longest name and the largest sums" {
   enter_town(tab, "W".repeat(40), [("100,000", "900,000,000", "1,000,000,000")])
   tab.type("Flat tax", "33")
   expect not tab.overflows_horizontally(css("html, .panel"))
+}
+
+// The controls are read from the page, so that one that's added later is tried too.
+test "from 320 pixels wide up, every control is whole and inside its panel" {
+  set_time_limit(120s)
+  tab = if each(true, false) { open_phone() } else { open_tab("/") }
+  for width in List.filled_by(11, step => 320 + 8 * step) + [640, 641, 1024, 1025, 1920] {
+    tab.resize(width, 900)
+    expect (width, tab.overflows_horizontally(css("html, .panel, button"))) == (width, false)
+    for name in [".theater", ".policy", ".figures"] {
+      panel = tab.bounding_box(css(name))
+      for box in tab.bounding_boxes(css("{name} :is(button, input, select, label)")) {
+        is_inside = panel.x <= box.x and box.x + box.width <= panel.x + panel.width
+        expect (width, name, is_inside) == (width, name, true)
+      }
+    }
+  }
 }
 
 test "on a short laptop screen, the parade can be started without scrolling" {
