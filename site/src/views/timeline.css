@@ -3,7 +3,7 @@
 .buttons { flex-wrap: wrap; padding: 0.25rem 1rem 0.85rem }
 .buttons .primary { min-width: 10.5rem }
 .buttons select { width: auto }
-.stops { gap: 0; margin-inline-start: auto }
+.stops { flex-wrap: wrap; gap: 0; margin-inline-start: auto }
 .stops button { padding-inline: 0.6rem }
 .hold { padding: 0.375rem 0.5rem; white-space: nowrap }
 
@@ -22,4 +22,9 @@ i { width: 4px; height: 0.9rem; border-radius: 2px }
 @media (max-width: 40rem) {
   .buttons .primary { flex: 1 }
   .stops { width: 100%; justify-content: space-between }
+}
+
+/* The stops close up to keep to one line, which only a wide font would break. */
+@media (max-width: 24rem) {
+  .stops button { gap: 0.25rem; padding-inline: 0.15rem }
 }
