@@ -12,13 +12,6 @@ has only been tried in Chromium.
     stet prove
     stet release        # writes the site to site/dist
 
-## An open question
-
-Should a held camera stay put even for a shadow that doesn't fit? The ticket "Hold the camera" says
-that the hold lasts, and has no such case. SPEC.md says that giants are never shortened to fit, so
-the camera pulls back. The page keeps that rule, since two giants who were cut off by the picture's
-top would look alike. To compare two towns with no pulling back, hold at the richer one's richest.
-
 ## Using it
 
 - **Start the parade,** or move through it by the slider, by the four stops, or by dragging the street.
@@ -59,7 +52,8 @@ counted.
   show. The mean's line and the scenery go by the town on show. In a resized window, each shadow keeps
   its share of the picture's room.
 - If a shadow or its outline wouldn't fit, the camera pulls back just far enough, and the picture says
-  so. The box stays ticked, and the held scale returns as soon as all the shadows fit it.
+  so. The box stays ticked, and the held scale returns as soon as all the shadows fit it. To compare two
+  towns with no pulling back, hold at the richer one's richest.
 - Unticking it returns to the usual camera for the walker at the lamp.
 - The box isn't shown under End to end, and the hold is still there on coming back. It isn't saved or
   put in a link.
