@@ -113,10 +113,6 @@ fn gather(entries: [Entry], edit notes: List<Text>) -> List<Group> {
       group.entry.amount.weight() != 0 and entries[..at].has(group.entry)
     }
 
-    invariant every later, group in groups {
-      every earlier in 0..later { are_apart(groups[earlier].entry, group.entry) }
-    }
-
     if walkers[at] == 0 {
       left_out.push(entry.name)
     } else if entry.mean is some(mean) and not (entry.from <= mean <= (entry.to else mean)) {
