@@ -55,8 +55,9 @@ test "a mean outside its range refuses the table, unless that bracket is left ou
   expect people("Under $10 | 5 / $10 to $20 | 0 | 0") == ["5"]
 }
 
+const fifty = List.filled_by(50, at => "${at} to ${at + 1} | 1 / ").join("")
+
 test "only brackets with walkers count toward the limit" {
-  fifty = List.filled_by(50, at => "${at} to ${at + 1} | 1 / ").join("")
   expect people(fifty + "$50+ | 0").size == 50
   expect complaint(fifty + "$50+ | 1") == "That's 51 brackets. A town can have up to 50."
 }
@@ -97,6 +98,19 @@ test "an overlap is reported after an unreadable line, and before anything else"
     "$10 to $10 | 1 / ".repeat(50),
   )
   expect overlapping_lines("{twice} / {other_fault}", town_mean: each("", "0", "92k")) == (2, 1)
+}
+
+test "the counts are refused first, then a bracket's mean, then the limit, then the town's mean" {
+  expect complaint("Under $10 | 5 | 11 / $10 to $20 | 5%", town_mean: "92k")
+    == "The table mixes counts and percents. Use one or the other."
+  expect complaint("Under $10 | 5 | 11 / $10 to $20 | 5", town_mean: "92k")
+    == "Line 1: The mean income is outside the range “Under $10”."
+  expect complaint("Under $10 | 5 / $10 to $20 | 5", town_mean: "92k")
+    == "The town's mean must be a sum from $0 to $1,000,000,000, such as 25,000."
+
+  expect complaint(fifty + "$50+ | 1 | 49")
+    == "Line 51: The mean income is outside the range “$50+”."
+  expect complaint(fifty + "$50+ | 1", town_mean: "92k").starts_with("That's 51 brackets.")
 }
 
 // Few sums, so that ranges often share an end. A width of 3 stands for an open range.
@@ -195,6 +209,14 @@ test "a town's mean that's unclear refuses the table" {
   twice = "{two_rows} / Mean income | 92,000 / Mean earnings | 95,000"
   expect complaint(twice) == "Line 4: That's a second mean for the town. Type the one to use."
   expect complaint(twice, town_mean: "92,000") == ""
+}
+
+test "a town's mean may be given twice if it's the same, or if it isn't needed" {
+  expect fill("{two_rows} / Mean | 92,000 / Mean income: $92,000").rows[1].mean == "$200,000"
+  expect fill("Under $10 | 5 / Mean | 4 / Mean | 6").notes == [
+    "The counts total 5, and were kept.",
+    "The town's mean wasn't used, since no open bracket lacks a mean.",
+  ]
 }
 
 test "a table is refused if its open bracket can't have the mean that it would need" {

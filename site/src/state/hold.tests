@@ -239,6 +239,24 @@ test "a giant is never cut off by the hold, which returns once they've gone" {
   expect not texts(written_by(() => tab.click(box))).has(notice)
 }
 
+test "a tax that lifts a shadow past the hold pulls the camera back, until it's undone" {
+  set_time_limit(120s)
+  tab = open_still_tab()
+  tab.type("Town", "Fairhaven")
+  tab.click("Poorest")
+  tab.click(box)
+  tab.type("Town", "Jackpot Junction")
+  tab.click("Middle")
+  expect tab.texts(css(".caption p"))[0] == "The neighbors · $50,404.05 · walker 51 of 100"
+  check_shadow(tab, 50_404.05, 40.0)
+
+  tab.type("Flat tax", "50")
+  expect tab.texts(css(".caption strong")) == ["The neighbors · $149,952.02"]
+  check_shadow(tab, 149_952.02, 100.0)
+  tab.type("Flat tax", "0")
+  check_shadow(tab, 50_404.05, 40.0)
+}
+
 test "a mean that's above the held picture is still given, and pointed to" {
   set_time_limit(120s)
   tab = open_still_tab()

@@ -20,6 +20,24 @@ test "an entered town is there on the next visit, until it's forgotten" {
   expect open_tab("/").count(css("[aria-label=Town] option")) == sample_count
 }
 
+test "Forget warns of changes only if there are some, and then shows Millbrook" {
+  set_time_limit(120s)
+  tab = open_tab("/")
+  tab.click("Edit the town")
+  tab.type("Town name", "Room 12")
+  for button in ["Line them up", "Edit the town", "Forget this town"] { tab.click(button) }
+  warning = "Your changes will be discarded too."
+  expect tab.is_visible("Forget Room 12?") and not tab.is_visible(warning)
+  tab.press("escape")
+
+  tab.type("People, row 1", "41")
+  tab.click("Forget this town")
+  expect tab.is_visible("Forget Room 12?") and tab.is_visible(warning)
+  tab.click("Forget")
+  expect tab.count(css("dialog")) == 0 and tab.is_visible("Millbrook in numbers")
+  expect tab.count(css("[aria-label=Town] option")) == sample_count
+}
+
 test "editing a saved town changes it, and makes no second one" {
   tab = open_tab("/")
   enter_town(tab, "Room 12", [("3", "50", "")])

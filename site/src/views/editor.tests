@@ -23,6 +23,19 @@ test "a mistake is pointed at, until it's mended" {
   expect tab.count(css("form .alert")) == 0
 }
 
+test "Add a bracket hides a mistake's message, until the next try" {
+  tab = open_tab("/")
+  tab.click("Edit the town")
+  tab.type("People, row 1", "many")
+  tab.click("Line them up")
+  message = "Row 1: People must be a whole number, 1 or more."
+  expect tab.texts(css("form .alert")) == [message]
+  tab.click("Add a bracket")
+  expect tab.count(css("form .alert")) == 0 and tab.is_focused("Bracket, row 11")
+  tab.click("Line them up")
+  expect tab.texts(css("form .alert")) == [message]
+}
+
 test "a mistake is pointed at even if it has scrolled far out of sight" {
   set_time_limit(120s)
   tab = open_tab("/")
@@ -106,6 +119,21 @@ test "Start from nothing asks before it throws away what was typed" {
   tab.click("Start from nothing")
   tab.click("Discard")
   expect tab.value("People, row 1") == "" and tab.is_focused("Town name")
+}
+
+test "emptying a town by hand is a change, and so is typing it again from nothing" {
+  set_time_limit(120s)
+  tab = open_tab("/")
+  enter_town(tab, "Room 12", [("3", "50", "")])
+  tab.click("Edit the town")
+  fields = ["Town name", "Bracket, row 1", "People, row 1", "Lowest income, row 1"]
+  texts = fields.map(field => tab.value(field))
+  for field in fields { tab.type(field, "") }
+  for button in ["Start from nothing", "Discard"] { tab.click(button) }
+
+  for at, field in fields { tab.type(field, texts[at]) }
+  tab.click("Cancel")
+  expect tab.is_visible("Discard your changes?")
 }
 
 type Move = click(Text) | escape | reload | back | go_elsewhere

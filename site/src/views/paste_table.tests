@@ -87,6 +87,28 @@ test "a bracket with nobody in it is named as left out" {
   expect total_and_time(tab) == ("$520,000.00", "36:00")
 }
 
+test "the notes say what was scaled, left out, passed over and worked out, in that order" {
+  set_time_limit(120s)
+  tab = open_editor()
+  paste_table(
+    tab,
+    "Income | People / Under $10,000 | 600,000 / $10,000 to $49,999 | 1 / $50,000+ | 400,000 / "
+      + "Mean income: $43,000",
+  )
+  expect editor_rows(tab) == [
+    "Under $10,000 | 6,000 | $0 | $10,000 | ",
+    "$50,000+ | 4,000 | $50,000 | and over | $100,000",
+  ]
+  expect tab.texts(css(".notes p")) == [
+    "The table's 1,000,001 were scaled to 10,000 walkers.",
+    "Left out, with no walkers: “$10,000 to $49,999”.",
+    "Passed over: “Income”.",
+    "To bring the town's mean to $43,000, the mean of “$50,000+” was worked out as $100,000.",
+  ]
+  tab.click("Line them up")
+  expect total_and_time(tab) == ("$430,000,000.00", "36:00")
+}
+
 const two_rows = "Under $40,000 | 6 / $100,000+ | 4"
 
 test "with no town's mean, an open row isn't lined up until it's given one" {
@@ -153,6 +175,44 @@ test "a table asks before it replaces changed rows, but not for a changed name" 
   paste_table(tab, two_rows)
   tab.click("Replace")
   expect tab.value("People, row 1") == "6"
+}
+
+test "a table's missing mean is pointed out at once, and its rows count as changed" {
+  set_time_limit(120s)
+  tab = open_editor()
+  paste_table(tab, two_rows)
+  expect tab.texts(css(".alert.danger")) == ["Row 2: An open bracket needs a mean income."]
+  expect tab.attribute("Mean income, row 2", "placeholder") == "Needed"
+  rows = editor_rows(tab)
+
+  paste_table(tab, "Under $10 | 5")
+  expect tab.is_visible("Replace the rows that you've changed?")
+  for button in ["Keep editing", "Back to the rows"] { tab.click(button) }
+  expect rows.size == 2 and editor_rows(tab) == rows
+}
+
+test "straight after Start from nothing, neither a table nor Cancel asks" {
+  set_time_limit(120s)
+  tab = open_editor()
+  for button in ["Start from nothing", "Cancel"] { tab.click(button) }
+  expect tab.count(css("dialog")) == 0
+
+  for button in ["Edit the town", "Start from nothing"] { tab.click(button) }
+  paste_table(tab, "Under $10 | 5")
+  expect tab.count(css("dialog")) == 1
+  expect editor_rows(tab) == ["Under $10 | 5 | $0 | $10 | "]
+}
+
+test "Line them up drops a table that wasn't used, without a question" {
+  set_time_limit(120s)
+  tab = open_editor()
+  tab.click("Paste a table")
+  tab.type("Your table", "Total")
+  for button in ["Back to the rows", "Line them up"] { tab.click(button) }
+  expect tab.count(css("dialog")) == 0 and tab.stored(:local, "towns") is none
+
+  for button in ["Edit the town", "Paste a table"] { tab.click(button) }
+  expect tab.value("Your table") == ""
 }
 
 test "a table that hasn't been used outlasts Escape, and isn't discarded without a question" {
