@@ -30,8 +30,7 @@ pub table Field | label: Str       | hint: Str {
   mean          | "Mean income"    | "If known"
 }
 
-// `source` is the town that its rows came from, unless they came from a table or from nothing.
-pub data Draft { name: Text, rows: List<Row>, source: Census? = none }
+pub data Draft { name: Text, rows: List<Row> }
 
 // `cell` is the id of the row to mend, and its field.
 pub data Problem { message: Text, cell: (Int, Field)? = none }
@@ -73,7 +72,7 @@ pub fn Draft.of(town: Census) -> Draft {
     rows.push(Row.of(id, bracket.name, bracket.people, bracket.from, bracket.to, bracket.mean))
   }
 
-  Draft { name: town.name, rows, source: town }
+  Draft { name: town.name, rows }
 }
 
 pub fn Draft.blank() -> Draft { Draft { name: "", rows: [Row { id: 0 }] } }
@@ -120,6 +119,11 @@ pub fn Draft.to_census(self) -> Census {
   }
 
   Census { name, brackets }
+}
+
+pub fn Draft.first_problem(self) -> Problem? {
+  _ = @to_census() catch problem { return problem }
+  none
 }
 
 const too_long = "can have up to {max_name_length} characters."

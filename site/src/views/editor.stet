@@ -5,8 +5,7 @@ import router
 import widgets/dialog
 import widgets/toasts
 import ../rules/census { Census, max_brackets }
-import ../rules/draft { Draft, Problem }
-import ../rules/pasting { Filling, Pasted }
+import ../rules/form { Form }
 import ../rules/towns
 import ../state/lesson
 import ../state/shelf
@@ -17,18 +16,12 @@ import ./scroll_hint { ScrollHint }
 const discard_question = "Discard your changes?"
 
 pub view Editor(town: Census, on.close) {
-  var typed = Draft.of(town)
-  var was_refused = false
-  var pasted = Pasted {}
+  var form = Form(town)
   var is_pasting = false
 
-  // What was done to the last table that filled the rows.
-  var notes: List<Text> = []
-
-  // Nobody is told off for a form that they haven't finished.
-  live problem = if @was_refused { problem_in(@typed) } else { none }
-  live has_changes = (@typed != Draft.of(town) and @typed != Draft.blank()) or @pasted != Pasted {}
-  live has_changed_rows = @typed.rows != Draft.of(town).rows and @typed.rows != Draft.blank().rows
+  live problem = @form.shown_problem()
+  live changes = @form.changes()
+  live has_changes = @changes != :nothing
 
   task guard_changes {
     run while @has_changes
@@ -39,14 +32,13 @@ pub view Editor(town: Census, on.close) {
   action submit() {
     skip if running
 
-    entered = @typed.to_census() catch found {
-      @was_refused = true
+    entered = @form.submit() catch found {
       if found.cell is some((id, field)) { focus_cell(id, field) }
       return
     }
 
     if not towns.samples.has(entered) {
-      if not await may_save(entered, @typed.source) { return }
+      if not await may_save(entered, @form) { return }
       shelf.keep(entered)
     }
 
@@ -67,33 +59,24 @@ pub view Editor(town: Census, on.close) {
   }
 
   fn add_row() {
-    @typed.add_row()
-    @was_refused = false
-    if @typed.rows.last() is some(row) { focus_cell(row.id, :name) }
+    @form.add_row()
+    if @form.draft.rows.last() is some(row) { focus_cell(row.id, :name) }
   }
 
   fn remove_row(position: Int) {
-    _ = @typed.rows.remove(position)
-    if (@typed.rows.get(position) else @typed.rows.last()) is some(nearest) {
+    _ = @form.draft.rows.remove(position)
+    if (@form.draft.rows.get(position) else @form.draft.rows.last()) is some(nearest) {
       focus_cell(nearest.id, :name)
     } else {
       Window.focus("add-bracket")
     }
   }
 
-  // If the rows can't be lined up yet, that's said at once.
-  fn fill(filling: Filling) {
-    @typed = Draft { name: @typed.name, rows: filling.rows }
-    (@notes, @is_pasting) = (filling.notes, false)
-    @was_refused = problem_in(@typed) is not none
-  }
-
   action clear() {
     skip if running
 
     if @has_changes and not await may_discard() { return }
-    (@typed, @was_refused) = (Draft.blank(), false)
-    (@pasted, @notes) = (Pasted {}, [])
+    @form.clear()
     Window.focus("town-name")
   }
 
@@ -108,30 +91,34 @@ pub view Editor(town: Census, on.close) {
     <form on.mount={take_over_escape()} on.submit={submit()}>
       <h2>"Who lives here?"</h2>
       <label>
-        "Town name" <input id="town-name" placeholder="Our town" value={edit @typed.name}/>
+        "Town name" <input id="town-name" placeholder="Our town" value={edit @form.draft.name}/>
       </label>
       <ScrollHint class="preface">
         <div>
-          if @notes.is_empty() {
+          if @form.notes().is_empty() {
             <p class="muted">
               "A bracket's people are spread evenly over its range, or around its mean. Leave the "
               "highest blank if they all earn the same. You can paste cells from a spreadsheet."
             </p>
           } else {
             <div class="notes" role="status">
-              for note in @notes { <p>{note}</p> }
+              for note in @form.notes() { <p>{note}</p> }
             </div>
           }
         </div>
       </ScrollHint>
       <ScrollHint class="rows">
-        <BracketFields typed={edit @typed} faulty={@problem?.cell} on.remove={remove_row(value)}/>
+        <BracketFields
+          typed={edit @form.draft}
+          faulty={@problem?.cell}
+          on.remove={remove_row(value)}
+        />
       </ScrollHint>
       <div class="row">
         <button
           type="button"
           id="add-bracket"
-          disabled={@typed.rows.size >= max_brackets}
+          disabled={@form.draft.rows.size >= max_brackets}
           on.click={add_row()}
         >
           <Icon name={icons.plus}/>"Add a bracket"
@@ -153,9 +140,12 @@ pub view Editor(town: Census, on.close) {
   </dialog.AlertDialog>
   if @is_pasting {
     <PasteTable
-      pasted={edit @pasted}
-      has_changed_rows={@has_changed_rows}
-      on.fill={fill(value)}
+      pasted={edit @form.pasted}
+      has_changed_rows={@changes == :rows}
+      on.fill={
+        @form.fill(value)
+        @is_pasting = false
+      }
       on.close={@is_pasting = false}
     />
   }
@@ -194,17 +184,12 @@ fn may_forget(town: Census, has_changes: Bool) -> Bool {
 }
 
 // Asks before replacing any saved town but the one that the rows came from.
-fn may_save(entered: Census, source: Census?) -> Bool {
+fn may_save(entered: Census, form: Form) -> Bool {
   namesake = shelf.named(entered.name) else return true
-  if source == namesake or namesake == entered { return true }
+  if form.is_edit_of(namesake) or namesake == entered { return true }
   await dialog.confirm(
     "Replace your saved {entered.name}?",
     accept: "Replace",
     decline: "Keep editing",
   )
-}
-
-fn problem_in(typed: Draft) -> Problem? {
-  _ = typed.to_census() catch problem { return problem }
-  none
 }
