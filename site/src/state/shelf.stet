@@ -9,7 +9,7 @@ import ../rules/census { Census }
 const towns_key = "towns"
 
 var saved = stored_text()
-live other_tabs = storage.watch(towns_key, on.outside_change: @saved = stored_text())
+live other_tabs = storage.watch(towns_key, on.outside_change: reload())
 
 // Each entry is read by itself, so that a damaged one can't take the others with it.
 live entries = json.try_decode<List<json.RawJson>>(@saved)
@@ -20,11 +20,9 @@ pub live has_damaged_entry = @entries is some(all) and all.size > @towns.size
 // The last town to be entered, if storage wouldn't take it.
 var refused: Census? = none
 
-// The town that a save under this name would replace, even if this tab hasn't heard of it.
-pub fn named(name: Str) -> Census? {
-  @saved = stored_text()
-  @towns.first_where(town => town.name == name)
-}
+pub fn reload() { @saved = stored_text() }
+
+pub fn named(name: Str) -> Census? { @towns.first_where(town => town.name == name) }
 
 pub fn has_refused(town: Census) -> Bool { @refused == town and not @towns.has(town) }
 
@@ -41,13 +39,13 @@ pub fn forget(town: Census) -> Bool {
 
 // It reads first, in case this tab has missed another's save, and last, to see what storage took.
 fn change(changed: fn([Census]) -> List<Census>) {
-  @saved = stored_text()
+  reload()
   _ = json.decode_saved<List<Census>>(@saved) catch _ {
     if not set_aside(@saved) { return }
   }
 
   _ = Storage.set(:local, towns_key, json.encode(changed(@towns)))
-  @saved = stored_text()
+  reload()
 }
 
 // Text that can't all be read gets a key of its own, before it's written over. Returns false if

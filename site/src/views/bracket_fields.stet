@@ -5,11 +5,12 @@ import extra/data_table/clipboard_text
 import widgets/toasts
 import ../rules/census { max_brackets }
 import ../rules/draft { Draft, Field, Row, and_over }
+import ../rules/form { Form }
 
 // Every row is drawn, so that any of them can be given the focus.
 const one_page = data_table.Query { page_size: max_brackets }
 
-pub view BracketFields(edit typed: Draft, faulty: (Int, Field)?, on.remove: Int) {
+pub view BracketFields(edit typed: Draft, faulty: (Int, Field)?) {
   live columns = Field.all.map(field => data_table.column(field.name, field.label, sortable: false))
     + [data_table.actions_column("Remove")]
   live table = data_table.table(@typed.rows, row => "{row.id}", @columns, one_page)
@@ -24,6 +25,15 @@ pub view BracketFields(edit typed: Draft, faulty: (Int, Field)?, on.remove: Int)
         "Those cells don't fit from there. The table has five columns, and up to {max_brackets} rows.",
         kind: :warning,
       )
+    }
+  }
+
+  fn remove(position: Int) {
+    _ = @typed.rows.remove(position)
+    if (@typed.rows.get(position) else @typed.rows.last()) is some(nearest) {
+      focus_cell(nearest.id, :name)
+    } else {
+      Window.focus("add-bracket")
     }
   }
 
@@ -66,13 +76,29 @@ pub view BracketFields(edit typed: Draft, faulty: (Int, Field)?, on.remove: Int)
           type="button"
           class="ghost icon"
           aria-label="Remove row {position + 1}"
-          on.click={on.remove(position)}
+          on.click={remove(position)}
         >
           <Icon name={icons.x}/>
         </button>
       }
     }
   </data_table.Table>
+}
+
+pub view AddBracket(edit form: Form) {
+  fn add() {
+    @form.add_row()
+    if @form.draft.rows.last() is some(row) { focus_cell(row.id, :name) }
+  }
+
+  <button
+    type="button"
+    id="add-bracket"
+    disabled={@form.draft.rows.size >= max_brackets}
+    on.click={add()}
+  >
+    <Icon name={icons.plus}/>"Add a bracket"
+  </button>
 }
 
 pub fn focus_cell(id: Int, field: Field) { Window.focus("cell-{id}-{field.name}") }

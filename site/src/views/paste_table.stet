@@ -1,23 +1,25 @@
 // The dialog that takes a published table. Its text is the editor's, so closing it loses nothing.
 import widgets/dialog
-import ../rules/pasting { Filling, Pasted }
+import ../rules/form { Form }
+import ./questions { may_replace_rows }
 
 const example = "Under $25,000\t30%\n$25,000 to $99,999\t55%\n$100,000 or more\t15%\t$210,000"
 
-pub view PasteTable(edit pasted: Pasted, has_changed_rows: Bool, on.fill: Filling, on.close) {
+pub view PasteTable(edit form: Form, on.close) {
   var refusal: Text? = none
 
   action submit() {
     skip if running
 
-    filling = @pasted.to_rows() catch problem {
+    filling = @form.pasted.to_rows() catch problem {
       @refusal = problem.message
       return
     }
 
     @refusal = none
-    if has_changed_rows and not await may_replace() { return }
-    await on.fill(filling)
+    if @form.changes() == :rows and not await may_replace_rows() { return }
+    @form.fill(filling)
+    await on.close()
   }
 
   <dialog.AlertDialog
@@ -35,7 +37,7 @@ pub view PasteTable(edit pasted: Pasted, has_changed_rows: Bool, on.fill: Fillin
       <pre>{example}</pre>
       <label>
         "Your table"
-        <textarea autofocus rows="9" spellcheck="false" value={edit @pasted.text}></textarea>
+        <textarea autofocus rows="9" spellcheck="false" value={edit @form.pasted.text}></textarea>
       </label>
       <label>
         "The town's mean income"
@@ -43,7 +45,7 @@ pub view PasteTable(edit pasted: Pasted, has_changed_rows: Bool, on.fill: Fillin
           inputmode="decimal"
           autocomplete="off"
           placeholder="If known"
-          value={edit @pasted.town_mean}
+          value={edit @form.pasted.town_mean}
         />
       </label>
       <p class="muted">
@@ -57,12 +59,4 @@ pub view PasteTable(edit pasted: Pasted, has_changed_rows: Bool, on.fill: Fillin
       </footer>
     </form>
   </dialog.AlertDialog>
-}
-
-fn may_replace() -> Bool {
-  await dialog.confirm(
-    "Replace the rows that you've changed?",
-    accept: "Replace",
-    decline: "Keep editing",
-  )
 }
