@@ -2,7 +2,8 @@
 import fields
 import unicode
 import ./census { Bracket, Census, HeadCount, Name, max_brackets, max_name_length }
-import ./parade { Income, cents_per_dollar, max_income, max_people }
+import ./parade { Income, max_income, max_people }
+import ./reading { not_money, read_money, read_whole }
 import ./spread
 import ./words { money }
 
@@ -133,8 +134,6 @@ const too_many =
 
 const too_rich = "and nobody can have more than {money(max_income)}."
 
-pub const not_money = "must be a sum from $0 to {money(max_income)}, such as 25,000."
-
 fn Row.to_bracket(self, number: Int) -> Bracket {
   name =
     read_name(@name, "Bracket {number}") else fail @problem(number, :name, "The name {too_long}")
@@ -200,25 +199,4 @@ fn Row.problem(self, number: Int, field: Field, message: Str) -> Problem {
 fn read_name(typed: Str, if_blank: Str) -> Name? {
   name = unicode.trim(typed)
   Name.of(if name.is_blank() { if_blank } else { name })
-}
-
-// Commas may only come between thousands, since "12,50" may well mean twelve and a half.
-pub fn read_whole(typed: Str) -> Int? {
-  groups = unicode.trim(typed).split(',').list()
-  if groups.size > 1 and not (1 <= groups[0].size <= 3 and groups[1..].all(it => it.size == 3)) {
-    return none
-  }
-
-  groups.join("").parse_digits(10)
-}
-
-pub fn read_money(typed: Str) -> Income? {
-  text = unicode.trim(typed)
-  (whole, fraction) = (text.strip_prefix("$") else text).cut('.')
-  decimals = fraction else ""
-  if decimals.size > 2 { return none }
-  cents = try (decimals + "00")[..2].parse_digits(10)
-  dollars = try read_whole(whole)
-  if dollars > max_income / cents_per_dollar { return none }
-  Income.of(dollars * cents_per_dollar + cents)
 }

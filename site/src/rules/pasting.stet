@@ -1,8 +1,9 @@
 // Turns a published table into the editor's rows, and says what it did to get them.
 import ./census { HeadCount, max_brackets }
-import ./draft { Problem, Row, not_money, read_money }
+import ./draft { Row }
 import ./parade { Income, max_income, max_people }
-import ./published { Aside, Entry, Percent, Table, problem_at }
+import ./published { Aside, Entry, ExactPercent, Refusal, Table, refusal_at }
+import ./reading { not_money, read_money }
 import ./scaling { scaled_people }
 import ./spread
 import ./words { money }
@@ -43,7 +44,7 @@ fn Pasted.town_means(self, asides: [Aside]) -> List<TownMean> {
     return asides.flat_map(aside => aside.means.map(cents => TownMean { cents, line: aside.line }))
   }
 
-  cents = read_money(@town_mean) else fail Problem { message: "The town's mean {not_money}" }
+  cents = read_money(@town_mean) else fail Refusal { message: "The town's mean {not_money}" }
   [TownMean { cents, line: none }]
 }
 
@@ -56,7 +57,7 @@ fn use_town_mean(edit groups: List<Group>, means: [TownMean], edit notes: List<T
 
   for other in means {
     if other.cents != given.cents and other.line is some(line) {
-      fail problem_at(line, "That's a second mean for the town. Type the one to use.")
+      fail refusal_at(line, "That's a second mean for the town. Type the one to use.")
     }
   }
 
@@ -67,7 +68,7 @@ fn use_town_mean(edit groups: List<Group>, means: [TownMean], edit notes: List<T
     if group.total() is not none { continue }
     mean = scaling.missing_mean(group.people, held, wanted)
     if misfit(group.entry, mean) is some(reason) {
-      fail problem_at(
+      fail refusal_at(
         group.entry.line,
         "{purpose}, “{group.entry.name}” would need a mean {reason}.",
       )
@@ -116,14 +117,14 @@ fn gather(entries: [Entry], edit notes: List<Text>) -> List<Group> {
     if walkers[at] == 0 {
       left_out.push(entry.name)
     } else if entry.mean is some(mean) and not (entry.from <= mean <= (entry.to else mean)) {
-      fail problem_at(entry.line, "The mean income is outside the range “{entry.name}”.")
+      fail refusal_at(entry.line, "The mean income is outside the range “{entry.name}”.")
     } else {
       groups.push(Group { entry, people: walkers[at] })
     }
   }
 
   if groups.size > max_brackets {
-    fail Problem { message: "That's {groups.size} brackets. A town can have up to {max_brackets}." }
+    fail Refusal { message: "That's {groups.size} brackets. A town can have up to {max_brackets}." }
   }
 
   list_names(edit notes, "Left out, with no walkers", left_out)
@@ -155,7 +156,7 @@ fn refuse_overlaps(entries: [Entry]) {
     start = taken.partition_point(other => other.ceiling() <= entry.from)
     end = taken.partition_point(other => other.from < entry.ceiling())
     if start < end and taken[start..end].min_by(other => other.line) is some(earlier) {
-      fail problem_at(
+      fail refusal_at(
         entry.line,
         "“{entry.name}” overlaps line {earlier.line}, “{earlier.name}”. "
           + "Take out subtotals and running totals.",
@@ -181,30 +182,30 @@ fn count_walkers(entries: [Entry], edit notes: List<Text>) -> List<Int> {
 
   percents = entries.count(entry => entry.amount is :percent(_))
   if 0 < percents < entries.size {
-    fail Problem { message: "The table mixes counts and percents. Use one or the other." }
+    fail Refusal { message: "The table mixes counts and percents. Use one or the other." }
   }
 
   weights = entries.map(entry => entry.amount.weight())
   var total = 0
   for weight in weights {
     total = total.checked_add(weight)
-      else fail Problem { message: "The table's counts or percents total far too much." }
+      else fail Refusal { message: "The table's counts or percents total far too much." }
   }
 
-  if total == 0 { fail Problem { message: nobody } }
+  if total == 0 { fail Refusal { message: nobody } }
   if percents == 0 and total <= max_people {
     notes.push("The counts total {total.with_commas()}, and were kept.")
     return weights
   }
 
-  if percents > 0 and not (99 <= Percent.units(total) <= 101) {
-    fail Problem {
-      message: "The percents total {written(Percent.units(total))}, and must total from 99% to 101%.",
+  if percents > 0 and not (99 <= ExactPercent.units(total) <= 101) {
+    fail Refusal {
+      message: "The percents total {written(ExactPercent.units(total))}, and must total from 99% to 101%.",
     }
   }
 
   source = if percents > 0 {
-    "Percents that total {written(Percent.units(total))}"
+    "Percents that total {written(ExactPercent.units(total))}"
   } else {
     "The table's {total.with_commas()}"
   }
@@ -214,7 +215,7 @@ fn count_walkers(entries: [Entry], edit notes: List<Text>) -> List<Int> {
 }
 
 // It isn't rounded, or a total that's refused could read as 99%.
-fn written(percent: Percent) -> Text {
+fn written(percent: ExactPercent) -> Text {
   var digits = percent.text()
   while digits.ends_with("0") { digits.truncate(digits.size - 1) }
   "{digits.strip_suffix(".") else digits}%"

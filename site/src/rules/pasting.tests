@@ -9,7 +9,7 @@ fn fill(written: Str, town_mean: Str = "") -> Filling {
 fn people(written: Str) -> List<Text> { fill(written).rows.map(row => row.people) }
 
 fn complaint(written: Str, town_mean: Str = "") -> Text {
-  _ = fill(written, town_mean: town_mean) catch problem { return problem.message }
+  _ = fill(written, town_mean: town_mean) catch refusal { return refusal.message }
   ""
 }
 

@@ -1,13 +1,13 @@
 // Reads the lines of a published income table.
 import unicode
-import ./draft { Problem, read_money, read_whole }
 import ./parade { Income, max_income }
+import ./reading { read_money, read_whole }
 import ./words { money }
 
 // It has room for all the digits that a spreadsheet keeps of a share.
-pub type Percent = Decimal(16)
+pub type ExactPercent = Decimal(16)
 
-pub type Amount = count(Int) | percent(Percent)
+pub type Amount = count(Int) | percent(ExactPercent)
 
 pub fn Amount.weight(self) -> Int {
   match self {
@@ -27,6 +27,9 @@ pub fn Entry.ceiling(self) -> Int { @to else max_income + 1 }
 pub data Aside { line: Int, name: Text, means: List<Income> }
 
 pub data Table { entries: List<Entry> = [], asides: List<Aside> = [] }
+
+// Why a table can't be used.
+pub data Refusal { message: Text }
 
 // Fails at the first line that can't be read.
 pub fn Table.read(text: Str) -> Table {
@@ -50,8 +53,8 @@ pub fn Table.read(text: Str) -> Table {
   found
 }
 
-pub fn problem_at(line: Int, message: Str) -> Problem {
-  Problem { message: "Line {line}: {message}" }
+pub fn refusal_at(line: Int, message: Str) -> Refusal {
+  Refusal { message: "Line {line}: {message}" }
 }
 
 // A "Mean" line that's just one cell, and ends with its only sum, needs no tab before that sum.
@@ -86,27 +89,27 @@ const not_a_range = "isn't a range such as “$10,000 to $19,999”, “Under $1
 
 fn read_entry(line: Int, cells: [Text]) -> Entry {
   if cells.size > 3 and cells[3..].any(cell => not cell.is_empty()) {
-    fail problem_at(
+    fail refusal_at(
       line,
       "There's a fourth cell. Keep just the range, the count or percent, and the mean.",
     )
   }
 
   (name, second, third) = (cells[0], cells.get(1) else "", cells.get(2) else "")
-  (from, to) = read_range(name.lower_ascii()) else fail problem_at(line, "“{name}” {not_a_range}")
+  (from, to) = read_range(name.lower_ascii()) else fail refusal_at(line, "“{name}” {not_a_range}")
   if (to else from) < from {
-    fail problem_at(line, "The highest income is below the lowest.")
+    fail refusal_at(line, "The highest income is below the lowest.")
   }
 
   if second.is_empty() {
-    fail problem_at(line, "The range needs a tab, and then a count or a percent.")
+    fail refusal_at(line, "The range needs a tab, and then a count or a percent.")
   }
 
   amount = read_amount(second)
-    else fail problem_at(line, "“{second}” isn't a whole count, or a percent such as 7.4%.")
+    else fail refusal_at(line, "“{second}” isn't a whole count, or a percent such as 7.4%.")
   mean = read_money(third)
   if mean is none and not third.is_empty() {
-    fail problem_at(line, "“{third}” isn't a mean income from $0 to {money(max_income)}.")
+    fail refusal_at(line, "“{third}” isn't a mean income from $0 to {money(max_income)}.")
   }
 
   Entry { line, name, from, to, amount, mean }
@@ -136,6 +139,6 @@ fn read_dollars(text: Str) -> Income? {
 
 fn read_amount(cell: Str) -> Amount? {
   number = cell.strip_suffix("%") else return :count(try read_whole(cell))
-  percent = try Percent.read(number.trim())
+  percent = try ExactPercent.read(number.trim())
   if percent < 0 { none } else { :percent(percent) }
 }

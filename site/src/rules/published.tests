@@ -1,5 +1,5 @@
 fn complaint(text: Str) -> Text {
-  _ = Table.read(text) catch problem { return problem.message }
+  _ = Table.read(text) catch refusal { return refusal.message }
   ""
 }
 

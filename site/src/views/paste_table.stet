@@ -11,8 +11,8 @@ pub view PasteTable(edit form: Form, on.close) {
   action submit() {
     skip if running
 
-    filling = @form.pasted.to_rows() catch problem {
-      @refusal = problem.message
+    filling = @form.pasted.to_rows() catch found {
+      @refusal = found.message
       return
     }
 
