@@ -23,6 +23,9 @@ pub data Entry { line: Int, name: Text, from: Income, to: Income?, amount: Amoun
 // Its highest income, or if it's open, a sum that's above every income.
 pub fn Entry.ceiling(self) -> Int { @to else max_income + 1 }
 
+// An open bracket can't be marched without a mean, but a closed one can.
+pub fn Entry.lacks_mean(self) -> Bool { @to is none and @mean is none }
+
 // Any other line that isn't blank. If it starts with "Mean", `means` has the sums that are on it.
 pub data Aside { line: Int, name: Text, means: List<Income> }
 
