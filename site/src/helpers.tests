@@ -1,16 +1,45 @@
-// Ways for the page tests to read the canvas, and to enter a town.
-import test_tabs { BrowserTab, TestColor, css, open_blank_tab }
+// What the tests share: ways to open the page, to read the canvas, and to enter a town or a table.
+import test_tabs { BrowserTab, TestColor, css, open_blank_tab, open_tab }
 import ./drawing/lettering { Lettering }
 import ./drawing/pen { Pen }
 
+pub const walker_slider = "Walker at the lamp"
+
+// The stops are reached at once, and so is the curve.
+pub fn open_still_tab() -> BrowserTab {
+  tab = open_tab("/")
+  tab.set_reduced_motion(true)
+  tab
+}
+
+pub fn open_editor() -> BrowserTab {
+  tab = open_tab("/")
+  tab.click("Edit the town")
+  tab
+}
+
+pub fn open_phone(width: Int = 375, height: Int = 667, has_touch: Bool = true) -> BrowserTab {
+  tab = open_blank_tab()
+  if has_touch { tab.add_touch_screen() }
+  tab.resize(width, height)
+  tab.visit("/")
+  tab
+}
+
 pub const ink = TestColor { r: 0x17, g: 0x10, b: 0x29, a: 255 }
 pub const crimson = TestColor { r: 0xb3, g: 0x12, b: 0x3f, a: 255 }
+
+// In pixels, how far down a canvas the ground is, and the room that's over it for shadows. The
+// tests have their own numbers for these, so that a slip in the page's would show.
+pub fn ground_and_room(canvas_height: F64) -> (F64, F64) {
+  (canvas_height - 68.0, canvas_height - 92.0)
+}
 
 // The point of the street that's `height` above the ground and `left` of the lamp, as shares of the
 // room that there is for shadows.
 pub fn street_point(tab: BrowserTab, height: F64, left: F64 = 0.0) -> (F64, F64) {
   box = tab.bounding_box(css("canvas"))
-  (ground, room) = (box.height - 68.0, box.height - 92.0)
+  (ground, room) = ground_and_room(box.height)
   (box.width * 0.7 - left * room, ground - height * room)
 }
 
@@ -44,6 +73,8 @@ pub Unpainted is Lettering {
 }
 
 pub data Label { text: Text, x: F64, y: F64, width: F64 }
+
+pub fn texts(labels: [Label]) -> List<Text> { labels.map(label => label.text) }
 
 // What the page writes on the canvas during a step. The test needs `with Lettering = Unpainted {}`.
 pub fn written_by(step: fn()) -> List<Label> {
@@ -89,18 +120,13 @@ pub fn editor_rows(tab: BrowserTab) -> List<Text> {
 // A table is written here with " | " for a tab, and " / " for a new line.
 pub fn tabbed(written: Str) -> Text { written.replace(" | ", "\t").replace(" / ", "\n") }
 
+// Its open bracket has no mean.
+pub const two_rows = "Under $40,000 | 6 / $100,000+ | 4"
+
 pub fn paste_table(tab: BrowserTab, written: Str, town_mean: Str = "") {
   tab.click("Paste a table")
   tab.type("Your table", "")
   tab.paste("Your table", tabbed(written))
   tab.type("The town's mean income", town_mean)
   tab.click("Use this table")
-}
-
-pub fn open_phone(width: Int = 375, height: Int = 667) -> BrowserTab {
-  tab = open_blank_tab()
-  tab.add_touch_screen()
-  tab.resize(width, height)
-  tab.visit("/")
-  tab
 }

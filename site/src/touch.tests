@@ -1,9 +1,7 @@
 import test_tabs { BrowserTab, becomes_true, css, wait }
-import ./helpers { open_phone, plot_point }
+import ./helpers { open_phone, plot_point, walker_slider }
 
 with test_tabs
-
-const slider = "Walker at the lamp"
 
 // Takes a finger from the middle of a target through these offsets, and lifts it. Returns whether
 // the page scrolled.
@@ -17,7 +15,9 @@ fn swipe(tab: BrowserTab, target: Str, offsets: [(F64, F64)]) -> Bool {
   tab.bounding_box(css("main")).y != top
 }
 
-fn walker(tab: BrowserTab) -> Int { tab.value(slider).to_int() else panic("it's a number") }
+fn walker(tab: BrowserTab) -> Int {
+  tab.value(walker_slider).to_int() else panic("it's a number")
+}
 
 test "a swipe up the picture scrolls the page, and the walkers keep coming" {
   set_time_limit(120s)
@@ -49,11 +49,11 @@ test "a swipe up the curve keeps the reader's place, and a tap still moves it" {
 test "a swipe that starts on a slider scrolls the page, and leaves the slider alone" {
   set_time_limit(120s)
   tab = open_phone()
-  for name in [slider, "Flat tax", "Equal dividend"] {
+  for name in [walker_slider, "Flat tax", "Equal dividend"] {
     earlier = tab.value(name)
     expect swipe(tab, name, [(0.0, -80.0)])
     expect (name, tab.value(name)) == (name, earlier)
-    tab.press_in(name, if name == slider { "home" } else { "end" })
+    tab.press_in(name, if name == walker_slider { "home" } else { "end" })
     expect tab.value(name) != earlier
     tab.type("Flat tax", "0")
   }
@@ -81,7 +81,7 @@ test "a finger that doesn't scroll does just what the mouse does" {
   (scene, target) = each(
     ("Past the lamp", css("canvas")),
     ("End to end", css("canvas")),
-    ("Past the lamp", Text(slider)),
+    ("Past the lamp", Text(walker_slider)),
     ("Past the lamp", Text("Flat tax")),
   )
   tab = open_phone(height: 1200)

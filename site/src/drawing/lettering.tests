@@ -1,16 +1,17 @@
 import test_tabs { BrowserTab, css, open_tab }
-import ../helpers { Label, Unpainted, crimson, enter_town, plot_point, street_point, written_by }
+import ../helpers {
+  Label, Unpainted, crimson, enter_town, open_still_tab, plot_point, street_point, texts,
+  walker_slider, written_by,
+}
 
 with test_tabs
 
 fn is_near(pixels: F64, expected: F64) -> Bool { (pixels - expected).abs() < 0.5 }
 
-fn texts(labels: [Label]) -> List<Text> { labels.map(label => label.text) }
-
 test "each sum on the street is written just over its own height" with Lettering = Unpainted {} {
   tab = open_tab("/")
   tab.type("Flat tax", each("0", "50"))
-  labels = written_by(() => tab.type("Walker at the lamp", "1"))
+  labels = written_by(() => tab.type(walker_slider, "1"))
   expect texts(labels) == ["$50k", "$100k", "$150k", "Mean $82,625"]
 
   // The room for shadows stands for $161,236 here.
@@ -29,13 +30,12 @@ test "the average walker is named once they reach the lamp" with Lettering = Unp
   (width, name) = each((1280, "The average walker"), (390, "Average"))
   tab = open_tab("/")
   tab.resize(width, 800)
-  expect not texts(written_by(() => tab.type("Walker at the lamp", "343"))).has(name)
-  expect texts(written_by(() => tab.type("Walker at the lamp", "344"))).has(name)
+  expect not texts(written_by(() => tab.type(walker_slider, "343"))).has(name)
+  expect texts(written_by(() => tab.type(walker_slider, "344"))).has(name)
 }
 
 test "under each fifth of the curve is what it holds after tax" with Lettering = Unpainted {} {
-  tab = open_tab("/")
-  tab.set_reduced_motion(true)
+  tab = open_still_tab()
   tab.click("End to end")
   floor = plot_point(tab, 0.0, 0.0).1
   under = written_by(() => tab.type("Flat tax", "50")).filter(label => label.y > floor + 45.0)
@@ -48,8 +48,7 @@ test "under each fifth of the curve is what it holds after tax" with Lettering =
 test "the scale of people is on the fifths' edges, clear of their shares"
     with Lettering = Unpainted {} {
   (width, height) = each((1366, 768), (390, 800))
-  tab = open_tab("/")
-  tab.set_reduced_motion(true)
+  tab = open_still_tab()
   tab.resize(width, height)
   labels = written_by(() => tab.click("End to end"))
   floor = plot_point(tab, 0.0, 0.0).1
@@ -66,8 +65,7 @@ test "the scale of people is on the fifths' edges, clear of their shares"
 }
 
 test "the curve's scale runs from nothing up to everything" with Lettering = Unpainted {} {
-  tab = open_tab("/")
-  tab.set_reduced_motion(true)
+  tab = open_still_tab()
   edge = plot_point(tab, 0.0, 0.0).0
   scale = written_by(() => tab.click("End to end")).filter(label => label.x < edge)
   expect texts(scale) == ["0%", "20%", "40%", "60%", "80%", "100%"]
@@ -77,8 +75,7 @@ test "the curve's scale runs from nothing up to everything" with Lettering = Unp
 }
 
 test "the curve's key has the untaxed line only under a tax" with Lettering = Unpainted {} {
-  tab = open_tab("/")
-  tab.set_reduced_motion(true)
+  tab = open_still_tab()
   tab.click("End to end")
   expect texts(written_by(() => tab.type("Flat tax", "50"))).has("Before the tax")
   expect not texts(written_by(() => tab.type("Flat tax", "0"))).has("Before the tax")
@@ -93,16 +90,14 @@ test "the page's own lettering paints pale words on the mean's crimson plate" {
 }
 
 test "the average walker is named at the very top of the curve" with Lettering = Unpainted {} {
-  tab = open_tab("/")
-  tab.set_reduced_motion(true)
+  tab = open_still_tab()
   enter_town(tab, "Class", [("29", "40,000", ""), ("1", "60,000", "")])
   labels = written_by(() => tab.click("End to end"))
   expect labels.any(label => label.text == "The average walker" and label.y > 12.0)
 }
 
 test "on a phone, the average walker's tag doesn't hide the curve's key" {
-  tab = open_tab("/")
-  tab.set_reduced_motion(true)
+  tab = open_still_tab()
   tab.resize(360, 740)
   tab.click("End to end")
   tab.type("Flat tax", "60")
@@ -149,8 +144,7 @@ fn check_legible(tab: BrowserTab) {
 test "every word is on the canvas, and clear of the others" with Lettering = Unpainted {} {
   set_time_limit(240s)
   (width, height) = each((320, 600), (360, 740), (560, 900), (1280, 800))
-  tab = open_tab("/")
-  tab.set_reduced_motion(true)
+  tab = open_still_tab()
   tab.resize(width, height)
   check_legible(tab)
   for number, brackets in awkward_towns {
@@ -163,8 +157,7 @@ test "under a hold that's too close or far, every word is still legible"
     with Lettering = Unpainted {} {
   set_time_limit(240s)
   (width, height) = each((320, 600), (1280, 800))
-  tab = open_tab("/")
-  tab.set_reduced_motion(true)
+  tab = open_still_tab()
   tab.resize(width, height)
 
   // These put Millbrook's mean above the picture, at three places near its top, and on the ground.

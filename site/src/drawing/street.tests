@@ -1,6 +1,8 @@
 // Compares the street's pixels with a plain model of where each shadow should end.
 import test_tabs { BrowserTab, TestColor, css, open_blank_tab, open_tab }
-import ../helpers { Unpainted, colors_around, enter_eight, has_shadow, ink, street_point }
+import ../helpers {
+  Unpainted, colors_around, enter_eight, has_shadow, ink, street_point, walker_slider,
+}
 import ../rules/census { Census, Town }
 import ../rules/towns
 import ./lettering { Lettering }
@@ -105,7 +107,7 @@ test "under a distant hold, the average walker is marked in the dense crowd that
   tab = open_sharp_tab()
   tab.type("Town", "Unicorn Valley")
   tab.click("Hold the camera")
-  tab.type("Walker at the lamp", "7001")
+  tab.type(walker_slider, "7001")
 
   // The held scale is that of the opening picture, so the walkers are as far apart as they are
   // there.
@@ -120,11 +122,11 @@ test "under a distant hold, the average walker is marked in the dense crowd that
 test "a giant casts no shadow until the camera has room for it" {
   tab = open_tab("/")
   enter_eight(tab)
-  tab.type("Walker at the lamp", "6")
+  tab.type(walker_slider, "6")
 
   // The room stands for $190, and the giant who is next waits $75 to the right of the lamp.
   expect not is_shadow(colors_around(tab, 0.99, left: -75.0 / 190.0).0)
-  tab.type("Walker at the lamp", "7")
+  tab.type(walker_slider, "7")
   expect has_shadow(tab, 400.0 / 602.0, helpers.crimson)
 }
 
@@ -148,7 +150,7 @@ test "the giant is still whole once the window has shrunk to a phone's" {
 test "someone who gains has a pale outline inside their shadow, at the old height" {
   tab = open_tab("/")
   tab.type("Flat tax", "50")
-  tab.type("Walker at the lamp", "201")
+  tab.type(walker_slider, "201")
   (below, above) = colors_around(tab, 36_531.0 / 194_614.0)
   expect above == ink and below.r > ink.r + 20
 }

@@ -1,9 +1,9 @@
+import ../helpers { tabbed, two_rows }
 import ./census { Town }
 import ./draft { Draft }
 
-// A table is written here with " | " for a tab, and " / " for a new line.
 fn fill(written: Str, town_mean: Str = "") -> Filling {
-  Pasted { text: written.replace(" | ", "\t").replace(" / ", "\n"), town_mean }.to_rows()
+  Pasted { text: tabbed(written), town_mean }.to_rows()
 }
 
 fn people(written: Str) -> List<Text> { fill(written).rows.map(row => row.people) }
@@ -161,8 +161,6 @@ test "a table is refused just if two lines overlap, and each line that doesn't i
     }
   }
 }
-
-const two_rows = "Under $40,000 | 6 / $100,000+ | 4"
 
 test "the town's mean is the one that's typed, or else the one on a Mean line" {
   expect fill(two_rows).rows[1].mean == ""

@@ -40,7 +40,9 @@ fn add_up(weights: [Int]) -> Int {
 
 fn from_percents(weights: [Int], total: ExactPercent) -> Tally {
   if not (99 <= total <= 101) {
-    fail Refusal { message: "The percents total {written(total)}, and must total from 99% to 101%." }
+    fail Refusal {
+      message: "The percents total {written(total)}, and must total from 99% to 101%.",
+    }
   }
 
   scaled(weights, "Percents that total {written(total)}")

@@ -1,27 +1,17 @@
 // A height is a share of the room that the picture has for shadows.
-import test_tabs { BrowserTab, TestColor, css, open_blank_tab, open_tab, wait }
+import test_tabs { BrowserTab, TestColor, css, open_tab, wait }
 import ../drawing/lettering { Lettering }
 import ../helpers {
-  Label, Unpainted, colors_around, crimson, enter_town, has_shadow, ink, plot_color, street_point,
-  written_by,
+  Label, Unpainted, colors_around, crimson, enter_town, ground_and_room, has_shadow, ink,
+  open_phone, open_still_tab, plot_color, street_point, texts, walker_slider, written_by,
 }
 
 with test_tabs
 with Lettering = Unpainted {}
 
 const box = "Hold the camera"
-const slider = "Walker at the lamp"
 const notice = "Pulled back to fit this walker"
 const millions: List<Text> = ["$1M", "$2M", "$3M", "$4M", "$5M"]
-
-// The stops are reached at once.
-fn open_still_tab() -> BrowserTab {
-  tab = open_tab("/")
-  tab.set_reduced_motion(true)
-  tab
-}
-
-fn texts(labels: [Label]) -> List<Text> { labels.map(label => label.text) }
 
 // The ruler's sums in the last picture that was painted. The mean's tag comes just after them.
 fn ruler() -> List<Label> {
@@ -47,8 +37,8 @@ fn ruled_percent(tab: BrowserTab, dollars: F64) -> F64 {
     else panic("it's a sum")
 
   // The page paints for a whole number of pixels, though a phone's canvas may have half of one.
-  height = tab.bounding_box(css("canvas")).height.round()
-  (100.0 * dollars / worth * (height - 68.0 - mark.y - 10.0) / (height - 92.0)).round_to(1)
+  (ground, room) = ground_and_room(tab.bounding_box(css("canvas")).height.round())
+  (100.0 * dollars / worth * (ground - mark.y - 10.0) / room).round_to(1)
 }
 
 // The ruler gives the height closely, and the pixels show that the shadow at the lamp has it.
@@ -67,7 +57,7 @@ test "held at the mill owner, the banker is far shorter, until the box is untick
   expect tab.is_checked(box) and ruler() == unheld
   check_shadow(tab, 5.4e6, 94.4)
 
-  tab.type(slider, "398")
+  tab.type(walker_slider, "398")
   check_shadow(tab, 2e6, 35.0)
   expect texts(ruler()) == millions
 
@@ -85,11 +75,11 @@ test "the ruler stays put from the first walker of a march to the last" {
   kept = ruler()
   labels = written_by(() => {
     tab.click("Start the parade")
-    expect tab.value(slider) == "1"
+    expect tab.value(walker_slider) == "1"
     wait(40s)
   })
 
-  expect tab.value(slider) == "400" and texts(kept) == millions
+  expect tab.value(walker_slider) == "400" and texts(kept) == millions
   pictures = labels.count(label => label.text == "Mean $82,625")
   expect pictures > 100
   expect labels.filter(label => label.text.starts_with("$"))
@@ -97,7 +87,7 @@ test "the ruler stays put from the first walker of a march to the last" {
 
   tab.set_reduced_motion(true)
   tab.click("Average")
-  expect tab.value(slider) == "344"
+  expect tab.value(walker_slider) == "344"
   expect tab.texts(css(".clock strong, .verdict strong")) == ["51:27", "51:27"]
 }
 
@@ -154,13 +144,13 @@ test "another town is shown at the held scale, with its own mean" {
 test "End to end has no box and the same curve, and the hold outlasts it and a resize" {
   set_time_limit(120s)
   tab = open_still_tab()
-  tab.type(slider, "398")
+  tab.type(walker_slider, "398")
   usual_curve = written_by(() => tab.click("End to end"))
   tab.click("Past the lamp")
   tab.click("Richest")
 
   tab.click(box)
-  tab.type(slider, "398")
+  tab.type(walker_slider, "398")
   expect tab.is_visible(box)
   expect written_by(() => tab.click("End to end")) == usual_curve
   expect [plot_color(tab, 0.5, 0.1335), plot_color(tab, 0.8587, 0.3617)] == [ink, crimson]
@@ -202,12 +192,12 @@ test "the hold lasts through a drag, and for a town that's edited, invented or g
   tab.click("Invent a town")
   expect ruler() == kept
   tab.back()
-  expect ruler() == kept and tab.value(slider) == "9"
+  expect ruler() == kept and tab.value(walker_slider) == "9"
 
   tab.point_at(css("canvas"), 100.0, 200.0)
   tab.pointer_down()
   tab.point_at(css("canvas"), 260.0, 200.0)
-  expect ruler() == kept and tab.value(slider) == "6" and tab.is_checked(box)
+  expect ruler() == kept and tab.value(walker_slider) == "6" and tab.is_checked(box)
 }
 
 test "ticking the box halfway through a zoom moves nothing" {
@@ -271,7 +261,7 @@ test "a mean that's above the held picture is still given, and pointed to" {
 
   // The average walker's crimson tag rests on their crimson hat, so the pixels are read of the
   // next.
-  tab.type(slider, "345")
+  tab.type(walker_slider, "345")
   check_shadow(tab, 84_755.56, 100.0)
 }
 
@@ -294,7 +284,7 @@ test "the largest town's giant is whole under the closest hold, and the reverse 
   tab.type("Town", "A cent (saved)")
   tab.click("Start the parade")
   wait(2s)
-  expect tab.value(slider) != "1"
+  expect tab.value(walker_slider) != "1"
   expect texts(ruler()) == ["$500M", "$1B", "$1.5B", "$2B", "$2.5B"]
 }
 
@@ -304,18 +294,15 @@ test "the box is reached by Tab, and ticked by Space" {
   tab.press_in("Richest", "tab")
   expect tab.is_focused(box)
   tab.press("space")
-  tab.type(slider, "398")
+  tab.type(walker_slider, "398")
   check_shadow(tab, 2e6, 35.0)
 }
 
 test "on a phone, the box fits and is ticked by a tap" {
   set_time_limit(120s)
-  tab = open_blank_tab()
-  tab.add_touch_screen()
-  tab.resize(375, 667)
-  tab.visit("/")
+  tab = open_phone()
   tab.tap(css("label", text: box))
-  tab.type(slider, "398")
+  tab.type(walker_slider, "398")
   check_shadow(tab, 2e6, 35.0)
   expect not tab.overflows_horizontally(css("html, .panel"))
 

@@ -1,6 +1,6 @@
 import json
 import test_tabs { BrowserTab, css, open_blank_tab, open_tab }
-import ../helpers { enter_town, paste_table }
+import ../helpers { enter_town, open_editor, paste_table, walker_slider }
 import ../rules/census { Bracket }
 
 with test_tabs
@@ -22,8 +22,7 @@ test "an entered town is there on the next visit, until it's forgotten" {
 
 test "Forget warns of changes only if there are some, and then shows Millbrook" {
   set_time_limit(120s)
-  tab = open_tab("/")
-  tab.click("Edit the town")
+  tab = open_editor()
   tab.type("Town name", "Room 12")
   for button in ["Line them up", "Edit the town", "Forget this town"] { tab.click(button) }
   warning = "Your changes will be discarded too."
@@ -45,7 +44,7 @@ test "editing a saved town changes it, and makes no second one" {
   tab.type("People, row 1", "4")
   tab.press("enter")
   expect tab.count(css("[aria-label=Town] option")) == sample_count + 1
-  expect tab.value("Walker at the lamp") == "4"
+  expect tab.value(walker_slider) == "4"
 }
 
 test "a different town with the same name replaces it only after a question" {
@@ -57,12 +56,11 @@ test "a different town with the same name replaces it only after a question" {
   tab.type("Town name", "Another")
   tab.click("Line them up")
   tab.type("Town", "Our town (saved)")
-  expect tab.value("Walker at the lamp") == "3"
+  expect tab.value(walker_slider) == "3"
 }
 
 test "a sample that's submitted unchanged isn't saved" {
-  tab = open_tab("/")
-  tab.click("Edit the town")
+  tab = open_editor()
   tab.click("Line them up")
   expect tab.count(css("[aria-label=Town] option")) == sample_count
 }
@@ -73,7 +71,7 @@ test "a town that's started from nothing doesn't quietly replace the one that wa
   enter_town(tab, "", [("7", "50", "")])
   expect tab.is_visible("Replace your saved Our town?")
   tab.click("Replace")
-  expect tab.value("Walker at the lamp") == "7"
+  expect tab.value(walker_slider) == "7"
   expect tab.count(css("[aria-label=Town] option")) == sample_count + 1
 }
 
@@ -293,13 +291,13 @@ test "a town that storage had no room for goes on show, but isn't listed as save
   tab.click("Edit the town")
   tab.type("People, row 1", "4")
   tab.click("Line them up")
-  expect (chosen(tab), tab.value("Walker at the lamp")) == ("Room 12", "4")
+  expect (chosen(tab), tab.value(walker_slider)) == ("Room 12", "4")
   expect tab.texts(css(".alert")) == [
     "Room 12 couldn't be saved in this browser. To keep it, use Copy link, and paste it somewhere safe.",
   ]
 
   tab.type("Town", "Room 12 (saved)")
-  expect tab.value("Walker at the lamp") == "3" and tab.count(css(".alert")) == 0
+  expect tab.value(walker_slider) == "3" and tab.count(css(".alert")) == 0
 
   tab.back()
   tab.set_storage_full(false)
@@ -340,7 +338,7 @@ fn cause(tab: BrowserTab, event: Event) {
 fn said_to_be_saved(tab: BrowserTab) -> List<(Text, Text)> {
   listed(tab).filter(name => name.ends_with("(saved)")).map(name => {
     tab.type("Town", name)
-    (name, tab.value("Walker at the lamp"))
+    (name, tab.value(walker_slider))
   })
 }
 

@@ -1,5 +1,5 @@
-import test_tabs { BrowserTab, becomes_true, css, open_blank_tab, open_tab }
-import ../helpers { enter_town }
+import test_tabs { BrowserTab, becomes_true, css, open_tab }
+import ../helpers { enter_town, open_editor, open_phone }
 
 with test_tabs
 
@@ -24,8 +24,7 @@ test "a mistake is pointed at, until it's mended" {
 }
 
 test "Add a bracket hides a mistake's message, until the next try" {
-  tab = open_tab("/")
-  tab.click("Edit the town")
+  tab = open_editor()
   tab.type("People, row 1", "many")
   tab.click("Line them up")
   message = "Row 1: People must be a whole number, 1 or more."
@@ -49,8 +48,7 @@ test "a mistake is pointed at even if it has scrolled far out of sight" {
 }
 
 test "removing the mill owner lowers the mean" {
-  tab = open_tab("/")
-  tab.click("Edit the town")
+  tab = open_editor()
   tab.click("Remove row 10")
   tab.click("Line them up")
   expect tab.texts(css(".reason"))
@@ -58,8 +56,7 @@ test "removing the mill owner lowers the mean" {
 }
 
 test "a town with no rows is refused" {
-  tab = open_tab("/")
-  tab.click("Edit the town")
+  tab = open_editor()
   tab.click("Start from nothing")
   tab.click("Remove row 1")
   tab.click("Line them up")
@@ -67,8 +64,7 @@ test "a town with no rows is refused" {
 }
 
 test "Escape asks before it throws away what was typed" {
-  tab = open_tab("/")
-  tab.click("Edit the town")
+  tab = open_editor()
   tab.type("People, row 1", "7")
   tab.press("escape")
   tab.click("Keep editing")
@@ -82,8 +78,7 @@ test "Escape asks before it throws away what was typed" {
 }
 
 test "cells from a spreadsheet spread out from the field that they're pasted in" {
-  tab = open_tab("/")
-  tab.click("Edit the town")
+  tab = open_editor()
   tab.click("Start from nothing")
   tab.type("Bracket, row 1", "Pupils")
   tab.paste("People, row 1", "4\t0\t400\r\n1\t$1,000\t\r\n")
@@ -93,24 +88,21 @@ test "cells from a spreadsheet spread out from the field that they're pasted in"
 }
 
 test "a paste that doesn't fit changes nothing, and says why" {
-  tab = open_tab("/")
-  tab.click("Edit the town")
+  tab = open_editor()
   tab.paste("People, row 1", each("1\t2\t3\t4\t5", "1\n".repeat(51)))
   expect tab.value("People, row 1") == "40"
   expect tab.has_text(css(".toast"), "don't fit")
 }
 
 test "a reload asks before it throws away what was typed" {
-  tab = open_tab("/")
-  tab.click("Edit the town")
+  tab = open_editor()
   tab.type("People, row 1", "7")
   tab.reload()
   expect tab.browser_messages() == ["Leave site?"]
 }
 
 test "Start from nothing asks before it throws away what was typed" {
-  tab = open_tab("/")
-  tab.click("Edit the town")
+  tab = open_editor()
   tab.type("People, row 1", "7")
   tab.click("Start from nothing")
   tab.click("Keep editing")
@@ -127,11 +119,11 @@ test "emptying a town by hand is a change, and so is typing it again from nothin
   enter_town(tab, "Room 12", [("3", "50", "")])
   tab.click("Edit the town")
   fields = ["Town name", "Bracket, row 1", "People, row 1", "Lowest income, row 1"]
-  texts = fields.map(field => tab.value(field))
+  typed = fields.map(field => tab.value(field))
   for field in fields { tab.type(field, "") }
   for button in ["Start from nothing", "Discard"] { tab.click(button) }
 
-  for at, field in fields { tab.type(field, texts[at]) }
+  for at, field in fields { tab.type(field, typed[at]) }
   tab.click("Cancel")
   expect tab.is_visible("Discard your changes?")
 }
@@ -173,8 +165,7 @@ test "whatever is done next, typing is kept or warned about, and nothing else is
 }
 
 test "removing a row by the keyboard leaves the focus on the nearest name" {
-  tab = open_tab("/")
-  tab.click("Edit the town")
+  tab = open_editor()
   tab.press_in("Remove row 5", each("enter", "space"))
   expect tab.is_focused("Bracket, row 5") and tab.value("Bracket, row 5") == "Doctors and lawyers"
   tab.press_in("Remove row 9", "enter")
@@ -184,8 +175,7 @@ test "removing a row by the keyboard leaves the focus on the nearest name" {
 test "in whatever order rows go, the focus takes the next name, the last, or Add a bracket" {
   set_time_limit(120s)
   (first, second) = (each(0..3), each(0..2))
-  tab = open_tab("/")
-  tab.click("Edit the town")
+  tab = open_editor()
   tab.click("Start from nothing")
   var names: List<Text> = ["A", "B", "C"]
   tab.paste("Bracket, row 1", names.join("\n"))
@@ -204,8 +194,7 @@ test "in whatever order rows go, the focus takes the next name, the last, or Add
 }
 
 test "eight Escapes open and close the question four times" {
-  tab = open_tab("/")
-  tab.click("Edit the town")
+  tab = open_editor()
   tab.press_in("Remove row 5", "enter")
   tab.press_in("Remove row 9", "enter")
   for count in 1..=8 {
@@ -245,8 +234,7 @@ test "however a question came up, and however often, Escape goes back to the for
 }
 
 test "a mean is pasted as a fifth column, refused outside its range, and kept" {
-  tab = open_tab("/")
-  tab.click("Edit the town")
+  tab = open_editor()
   tab.click("Start from nothing")
   tab.paste("Bracket, row 1", "Four\t4\t0\t100\t100.01")
   tab.click("Line them up")
@@ -261,8 +249,7 @@ test "a mean is pasted as a fifth column, refused outside its range, and kept" {
 }
 
 test "a row that's opened and closed again has its highest income back" {
-  tab = open_tab("/")
-  tab.click("Edit the town")
+  tab = open_editor()
   tab.click("And over, row 1")
   expect tab.value("Highest income, row 1") == "and over"
   tab.click("And over, row 1")
@@ -272,8 +259,7 @@ test "a row that's opened and closed again has its highest income back" {
 }
 
 test "a highest income that's pasted over an open row closes it" {
-  tab = open_tab("/")
-  tab.click("Edit the town")
+  tab = open_editor()
   tab.click("And over, row 1")
   tab.paste("Lowest income, row 1", "5\t9\n9\tand over")
   expect not tab.is_checked("And over, row 1") and tab.is_checked("And over, row 2")
@@ -281,10 +267,7 @@ test "a highest income that's pasted over an open row closes it" {
 
 test "on a phone, a bracket is opened by a tap, and given a mean" {
   set_time_limit(120s)
-  tab = open_blank_tab()
-  tab.add_touch_screen()
-  tab.resize(360, 740)
-  tab.visit("/")
+  tab = open_phone(width: 360, height: 740)
   tab.tap("Edit the town")
   tab.tap("And over, row 1")
   tab.tap("Mean income, row 1")

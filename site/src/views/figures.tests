@@ -1,5 +1,5 @@
 import test_tabs { BrowserTab, css, open_tab }
-import ../helpers { editor_rows }
+import ../helpers { editor_rows, open_editor }
 
 with test_tabs
 
@@ -47,8 +47,7 @@ fn expect_the_open_town(tab: BrowserTab) {
 
 test "an open bracket's incomes are called estimates, on a new visit and by a link too" {
   set_time_limit(120s)
-  tab = open_tab("/")
-  tab.click("Edit the town")
+  tab = open_editor()
   tab.click("Start from nothing")
   tab.paste("Bracket, row 1", "Many\t6\t20,000\nFew\t4\t100,000\t\t200,000")
   tab.click("And over, row 2")

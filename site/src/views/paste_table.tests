@@ -1,13 +1,10 @@
-import test_tabs { BrowserTab, becomes_true, css, open_blank_tab, open_tab }
-import ../helpers { editor_rows, has_shadow, ink, paste_table, tabbed }
+import test_tabs { BrowserTab, becomes_true, css, open_tab }
+import ../helpers {
+  editor_rows, has_shadow, ink, open_editor, open_phone, paste_table, tabbed, two_rows,
+  walker_slider,
+}
 
 with test_tabs
-
-fn open_editor() -> BrowserTab {
-  tab = open_tab("/")
-  tab.click("Edit the town")
-  tab
-}
 
 fn total_and_time(tab: BrowserTab) -> (Text, Text) {
   (tab.texts(css(".accounts dd"))[1], tab.texts(css(".verdict strong"))[0])
@@ -108,8 +105,6 @@ test "the notes say what was scaled, left out, passed over and worked out, in th
   tab.click("Line them up")
   expect total_and_time(tab) == ("$430,000,000.00", "36:00")
 }
-
-const two_rows = "Under $40,000 | 6 / $100,000+ | 4"
 
 test "with no town's mean, an open row isn't lined up until it's given one" {
   tab = open_editor()
@@ -279,10 +274,7 @@ fn margins(tab: BrowserTab) -> List<F64> {
 
 test "on a small phone, Cancel and Line them up keep their margin, whatever is said above them" {
   set_time_limit(120s)
-  tab = open_blank_tab()
-  if each(true, false) { tab.add_touch_screen() }
-  tab.resize(375, 667)
-  tab.visit("/")
+  tab = open_phone(has_touch: each(true, false))
   tab.click("Edit the town")
   expect margins(tab) == [25.0, 25.0]
   paste_table(tab, households)
@@ -316,7 +308,7 @@ fn edit_room() -> BrowserTab {
 fn saved_people(name: Str) -> Text {
   tab = open_tab("/")
   tab.type("Town", "{name} (saved)")
-  tab.value("Walker at the lamp")
+  tab.value(walker_slider)
 }
 
 test "a table asks before it replaces the town that's being edited, even once its rows are changed" {
@@ -390,7 +382,7 @@ test "a table with a subtotal is refused, and is right without it" {
 
   paste_table(tab, with_subtotal.replace(subtotal, ""))
   tab.click("Line them up")
-  expect tab.value("Walker at the lamp") == "100"
+  expect tab.value(walker_slider) == "100"
   expect total_and_time(tab) == ("$5,499,982.00", "37:48")
 }
 
@@ -409,7 +401,7 @@ test "brackets may overlap if they're pasted as cells, saved or linked" {
   later = open_tab("/")
   later.type("Town", "Our town (saved)")
   for shown in [tab, later, open_tab(tab.address(), browser: "student")] {
-    expect shown.value("Walker at the lamp") == "110"
+    expect shown.value(walker_slider) == "110"
     expect total_and_time(shown) == ("$7,249,982.00", "38:10")
   }
 }
@@ -419,5 +411,5 @@ test "ranges that share just an end are lined up" {
   paste_table(tab, "$0 to $0 | 2 / Under $10 | 5 / $10 to $20 | 5 / $20+ | 1 | 30")
   expect editor_rows(tab).size == 4
   tab.click("Line them up")
-  expect (tab.value("Walker at the lamp"), total_and_time(tab).0) == ("13", "$130.00")
+  expect (tab.value(walker_slider), total_and_time(tab).0) == ("13", "$130.00")
 }

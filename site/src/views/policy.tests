@@ -1,5 +1,5 @@
 import test_tabs { css, open_tab }
-import ../helpers { enter_eight, enter_town }
+import ../helpers { enter_eight, enter_town, walker_slider }
 
 with test_tabs
 
@@ -79,7 +79,7 @@ test "the note owns up to rounding that takes someone further from the mean, and
   tab = open_tab("/")
   enter_town(tab, "Four", [("1", "0", ""), ("1", "100.11", ""), ("2", "150.17", "")])
   tab.type("Flat tax", "10")
-  tab.type("Walker at the lamp", "2")
+  tab.type(walker_slider, "2")
   expect tab.texts(css(".caption strong, .verdict strong")) == ["Bracket 2 · $100.10", "30:00"]
   expect tab.texts(css(".moral")) == [toward_the_mean + one_stray]
 

@@ -1,27 +1,29 @@
 // The room for shadows stands for 1.9 times the mean, which is $82,625 in Millbrook, plus 1.03
 // times the income that's at the lamp.
 import test_tabs { BrowserTab, css, open_tab, wait }
-import ../helpers { colors_around, crimson, enter_town, has_shadow, ink, street_point }
+import ../helpers {
+  colors_around, crimson, enter_town, has_shadow, ink, street_point, walker_slider,
+}
 
 with test_tabs
 
 test "a shadow is as tall as its income" {
   tab = open_tab("/")
-  tab.type("Walker at the lamp", "201")
+  tab.type(walker_slider, "201")
   expect has_shadow(tab, 36_531.0 / 194_614.0, ink)
 }
 
 test "the average walker's shadow is the marked one" {
   tab = open_tab("/")
-  tab.type("Walker at the lamp", "343")
+  tab.type(walker_slider, "343")
   expect has_shadow(tab, 82_444.0 / 241_905.0, ink)
-  tab.type("Walker at the lamp", "344")
+  tab.type(walker_slider, "344")
   expect has_shadow(tab, 83_600.0 / 243_096.0, crimson)
 }
 
 test "the last giants are drawn whole, and to one scale" {
   tab = open_tab("/")
-  tab.type("Walker at the lamp", "400")
+  tab.type(walker_slider, "400")
   million = 1.0 / 5.719
   expect has_shadow(tab, 5.4 * million, ink)
   expect has_shadow(tab, 3.2 * million, ink, left: 0.3 * (2.7 + 1.6) * million)
@@ -32,13 +34,13 @@ test "a tax shortens a giant and lengthens the poor, while the camera stays put"
   tab = open_tab("/")
   tab.type("Flat tax", "50")
   expect has_shadow(tab, 2.741 / 5.719, ink)
-  tab.type("Walker at the lamp", "1")
+  tab.type(walker_slider, "1")
   expect has_shadow(tab, 43_375.0 / 161_236.0, ink)
 }
 
 test "a dividend lengthens the poor as a tax does" {
   tab = open_tab("/")
-  tab.type("Walker at the lamp", "1")
+  tab.type(walker_slider, "1")
 
   // A dividend of $40,000 costs this walker $1,997 of their $4,125.
   tab.type("Equal dividend", "80")
@@ -61,7 +63,7 @@ test "a taxed giant leaves a pale outline at the old height" {
 test "the mark goes to the first walker once a full tax has made all equal" {
   tab = open_tab("/")
   tab.type("Flat tax", "100")
-  tab.type("Walker at the lamp", "1")
+  tab.type(walker_slider, "1")
   expect has_shadow(tab, 82_625.0 / 161_236.0, crimson)
 }
 
@@ -88,9 +90,8 @@ fn least_green(tab: BrowserTab, y: F64) -> Int {
 
 test "the crimson line is at the height of the mean" {
   tab = open_tab("/")
-  tab.type("Walker at the lamp", "1")
-  height = tab.bounding_box(css("canvas")).height
-  y = height - 68.0 - (height - 92.0) * 82_625.0 / 161_236.0
+  tab.type(walker_slider, "1")
+  y = street_point(tab, 82_625.0 / 161_236.0).1
   expect least_green(tab, y) < least_green(tab, y - 4.0) - 40
 }
 
@@ -110,7 +111,7 @@ test "dragging the street pulls the line back, and it stays where it's let go" {
   tab.point_at(css("canvas"), 260.0, 200.0)
   tab.pointer_up()
   tab.point_at(css("canvas"), 600.0, 200.0)
-  expect tab.value("Walker at the lamp") == "397"
+  expect tab.value(walker_slider) == "397"
 }
 
 test "a touch that's interrupted leaves a walker fully lit at the lamp" {
@@ -120,7 +121,7 @@ test "a touch that's interrupted leaves a walker fully lit at the lamp" {
   tab.finger_move(css("canvas"), 168.0, 200.0)
   tab.cancel_touch()
   wait(1s)
-  expect tab.value("Walker at the lamp") == "399"
+  expect tab.value(walker_slider) == "399"
   expect has_shadow(tab, 3.2 / 3.453, ink)
 }
 
@@ -134,7 +135,7 @@ test "a click on the curve reads it there, and a drag past its edge stops at the
   expect tab.texts(css(".caption strong")) == ["The poorest 75% hold 27.3% of the income."]
   tab.pointer_down()
   tab.point_at(css("canvas"), 2.0, 200.0)
-  expect tab.value("Walker at the lamp") == "1"
+  expect tab.value(walker_slider) == "1"
 }
 
 test "the picture is sharpened when the window moves to a finer screen" {

@@ -1,7 +1,8 @@
 import test_tabs { BrowserTab, TestColor, css, open_tab, wait }
 import ../drawing/lettering { Lettering }
 import ../helpers {
-  Unpainted, written_by, crimson, enter_eight, enter_town, has_shadow, ink, plot_color, plot_point,
+  Unpainted, crimson, enter_eight, enter_town, has_shadow, ink, open_still_tab, plot_color,
+  plot_point, texts, walker_slider, written_by,
 }
 
 with test_tabs
@@ -18,14 +19,13 @@ test "the shadows lie down along the curve of who holds what" {
   expect plot_color(tab, 0.75, 0.2729) == ink
   expect plot_color(tab, 0.8587, 0.3617) == crimson
 
-  tab.type("Walker at the lamp", "200")
+  tab.type(walker_slider, "200")
   expect tab.texts(css(".caption p"))
     == ["The poorest 50% hold 13.3% of the income.", "The other 200 of 400 hold 86.7%."]
 }
 
 test "a half tax lifts the curve halfway to equality, and leaves the old one in white" {
-  tab = open_tab("/")
-  tab.set_reduced_motion(true)
+  tab = open_still_tab()
   tab.click("End to end")
   tab.type("Flat tax", "50")
   expect plot_color(tab, 0.5, 0.3167) == ink
@@ -44,19 +44,17 @@ test "leaving while the shadows lie down goes back to the street" {
 }
 
 test "the dot and the caption read the taxed curve at the same walker" {
-  tab = open_tab("/")
-  tab.set_reduced_motion(true)
+  tab = open_still_tab()
   enter_town(tab, "Four", [("3", "0", ""), ("1", "400", "")])
   tab.click("End to end")
   tab.type("Flat tax", "50")
-  tab.type("Walker at the lamp", "2")
+  tab.type(walker_slider, "2")
   expect plot_color(tab, 0.5, 0.25) == cream
   expect tab.texts(css(".caption strong")) == ["The poorest 50% hold 25% of the income."]
 }
 
 test "end to end, the average walker's shadow is the only crimson one" {
-  tab = open_tab("/")
-  tab.set_reduced_motion(true)
+  tab = open_still_tab()
   enter_eight(tab)
   tab.click("End to end")
 
@@ -69,8 +67,7 @@ test "end to end, the average walker's shadow is the only crimson one" {
 }
 
 test "on a crowd's curve, the dot and the tag go to whoever is average after the tax" {
-  tab = open_tab("/")
-  tab.set_reduced_motion(true)
+  tab = open_still_tab()
   enter_town(tab, "Hundred", [("99", "0", ""), ("1", "100.30", "")])
   tab.click("End to end")
   tab.type("Flat tax", "100")
@@ -82,8 +79,7 @@ test "on a crowd's curve, the dot and the tag go to whoever is average after the
 }
 
 test "end to end, the average walker's shadow is crimson even if it's only a stroke" {
-  tab = open_tab("/")
-  tab.set_reduced_motion(true)
+  tab = open_still_tab()
   enter_town(tab, "Fifty", [("25", "100", ""), ("25", "100.02", "")])
   tab.click("End to end")
 
@@ -120,11 +116,10 @@ fn share_figures(tab: BrowserTab) -> List<Text> {
 }
 
 test "a town with no income has no curve or shares, and one cent brings them back" {
-  tab = open_tab("/")
-  tab.set_reduced_motion(true)
+  tab = open_still_tab()
   enter_town(tab, "Nothing", [("10", "0", "")])
   tab.click("End to end")
-  tab.type("Walker at the lamp", "5")
+  tab.type(walker_slider, "5")
   expect tab.texts(css(".caption strong")) == ["There's no income to share out."]
   expect tab.name_of(css("canvas")) == "An empty plot, since there's no income to share out"
   expect plot_color(tab, 0.37, 0.37) != ink
@@ -154,8 +149,7 @@ fn signs_of_income(tab: BrowserTab, people: Int, labels: [Text]) -> List<Bool> {
 test "there are shares and a curve exactly when there's income" with Lettering = Unpainted {} {
   set_time_limit(120s)
   income = each("0", "0.01")
-  tab = open_tab("/")
-  tab.set_reduced_motion(true)
+  tab = open_still_tab()
   tab.click("End to end")
   for (brackets, each_has) in [(1, 1), (2, 3), (1, 2000)] {
     people = brackets * each_has
@@ -163,7 +157,7 @@ test "there are shares and a curve exactly when there's income" with Lettering =
     enter_town(tab, "Town {people}", List.filled(brackets, (head_count[..], income[..], "")))
     for (stop, tax) in [("Poorest", "100"), ("Richest", "50"), ("Poorest", "0")] {
       tab.click(stop)
-      labels = written_by(() => tab.type("Flat tax", tax)).map(label => label.text)
+      labels = texts(written_by(() => tab.type("Flat tax", tax)))
       signs = signs_of_income(tab, people, labels)
       expect signs == List.filled(signs.size, income != "0")
     }
@@ -185,8 +179,7 @@ fn color_on(
 
 test "a small town's shadows lie from one point of the curve to the next, shaped like people" {
   set_time_limit(120s)
-  tab = open_tab("/")
-  tab.set_reduced_motion(true)
+  tab = open_still_tab()
   tab.resize(1366, 768, pixel_ratio: 2.0)
   enter_town(tab, "Thirty", [("6", "1", ""), ("24", "100", "")])
   tab.click("End to end")

@@ -1,9 +1,7 @@
 import test_tabs { BrowserTab, css, open_tab, wait }
-import ../helpers { enter_eight, open_phone }
+import ../helpers { enter_eight, open_phone, open_still_tab, walker_slider }
 
 with test_tabs
-
-const slider = "Walker at the lamp"
 
 test "the parade runs from the poorest to the richest, and stops" {
   tab = open_tab("/")
@@ -12,21 +10,21 @@ test "the parade runs from the poorest to the richest, and stops" {
   tab.click("Start the parade")
   expect tab.texts(css(".clock")) == ["0:00 of 60:00"]
   wait(40s)
-  expect tab.value(slider) == "400" and tab.is_visible("Start the parade")
+  expect tab.value(walker_slider) == "400" and tab.is_visible("Start the parade")
   expect tab.texts(css(".clock")) == ["59:51 of 60:00"]
 }
 
 test "a paused parade stays put, and goes on from there" {
   tab = open_tab("/")
   tab.set_frame_rate(4)
-  tab.type(slider, "100")
+  tab.type(walker_slider, "100")
   tab.click("March on")
   wait(2s)
   tab.click("Pause")
-  paused = tab.value(slider).to_int() else 0
+  paused = tab.value(walker_slider).to_int() else 0
   expect 108 <= paused <= 112
   wait(2s)
-  expect tab.value(slider) == "{paused}"
+  expect tab.value(walker_slider) == "{paused}"
 }
 
 test "each stop goes to its walker" {
@@ -37,7 +35,7 @@ test "each stop goes to its walker" {
   ] {
     tab.click(stop)
     wait(3s)
-    expect tab.value(slider) == number
+    expect tab.value(walker_slider) == number
   }
 }
 
@@ -46,16 +44,15 @@ test "the slider interrupts a march or a glide" {
   tab.set_frame_rate(4)
   tab.click(each("Start the parade", "Poorest"))
   wait(1s)
-  tab.type(slider, "77")
+  tab.type(walker_slider, "77")
   wait(3s)
-  expect tab.value(slider) == "77" and tab.is_visible("March on")
+  expect tab.value(walker_slider) == "77" and tab.is_visible("March on")
 }
 
 test "someone who prefers less motion goes straight to a stop" {
-  tab = open_tab("/")
-  tab.set_reduced_motion(true)
+  tab = open_still_tab()
   tab.click("Middle")
-  expect tab.value(slider) == "201"
+  expect tab.value(walker_slider) == "201"
 }
 
 fn marked_places(tab: BrowserTab, last_place: F64) -> List<F64> {
@@ -69,15 +66,14 @@ test "the middle and the average walker are marked along the slider" {
 }
 
 test "when a full tax moves the average walker, the stop and the mark follow the verdict" {
-  tab = open_tab("/")
-  tab.set_reduced_motion(true)
+  tab = open_still_tab()
   enter_eight(tab)
   tab.type("Flat tax", "100")
   expect marked_places(tab, 7.0) == [4.0, 2.0]
   expect tab.bounding_box(css(".track .average")).x < tab.bounding_box(css(".track .middle")).x
 
   tab.click("Average")
-  expect tab.value(slider) == "3"
+  expect tab.value(walker_slider) == "3"
   expect tab.texts(css(".clock strong, .verdict strong")) == ["15:00", "15:00"]
 }
 
@@ -97,6 +93,6 @@ test "on a narrow screen, the four stops are whole, inside their panel and easy 
   tab.set_reduced_motion(true)
   for (stop, number) in [("Middle", "201"), ("Richest", "400")] {
     tab.tap(stop)
-    expect tab.value(slider) == number
+    expect tab.value(walker_slider) == number
   }
 }

@@ -1,6 +1,6 @@
 import json
 import test_tabs { css, open_tab, wait }
-import ../helpers { enter_town }
+import ../helpers { enter_town, walker_slider }
 
 with test_tabs
 
@@ -14,13 +14,13 @@ test "another town starts untaxed and at rest, even in the middle of a march or 
   wait(2s)
   expect tab.texts(css(".setting")) == ["Flat tax 0%", "Equal dividend $0"]
   expect tab.texts(css(".verdict strong")) == ["12:00"]
-  expect tab.value("Walker at the lamp") == "30"
+  expect tab.value(walker_slider) == "30"
 }
 
 test "a larger town opens on its own last walker" {
   tab = open_tab("/")
   tab.type("Town", "Unicorn Valley")
-  expect tab.value("Walker at the lamp") == "10000"
+  expect tab.value(walker_slider) == "10000"
 }
 
 test "an invented town can be shared by its link, and Back undoes the next one" {
