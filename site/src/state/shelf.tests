@@ -90,45 +90,74 @@ fn town_of(name: Str, people: Int) -> Census {
   Census { name, brackets: [Bracket { name: "Bracket 1", people, from: 500, to: 500 }] }
 }
 
-// The page hears this as another tab's write. Each town is a name and a head count.
-fn store(tab: BrowserTab, counts: Map<Text, Int>) {
-  tab.store(:local, "towns", json.encode(counts.map((name, people) => town_of(name, people))))
-}
-
 fn stored(tab: BrowserTab) -> Map<Text, Int> {
   found = json.decode<List<Census>>(tab.stored(:local, "towns") else "[]")
   Map.of(found, town => (Text(town.name), Int(town.brackets[0].people)))
 }
 
-// What can happen between opening the editor and submitting it.
-type Detour = start_from_nothing | go_back | save_in_another_tab
+fn forget_by_hand(tab: BrowserTab, name: Str) {
+  tab.type("Town", "{name} (saved)")
+  for button in ["Edit the town", "Forget this town", "Forget"] { tab.click(button) }
+}
 
-// Opens B, takes the detours, and saves nine people as `name`. It says no to any question.
-fn check_saving(tab: BrowserTab, detours: [Detour], name: Str) {
-  var expected = Map<Text, Int>()
-  expected["A"] = 1
-  expected["B"] = 2
-  store(tab, expected)
+// What can happen around a save: in the open editor, from the page, or in another tab. This tab
+// hears of what another does, unless it's `save_unheard`.
+type Step =
+  | use_table
+  | use_refused_table
+  | paste_cells
+  | start_from_nothing
+  | go_back
+  | enter(name: Text)
+  | replace(name: Text)
+  | forget(name: Text)
+  | save_elsewhere(List<Census>)
+  | save_unheard(List<Census>)
+  | damage_elsewhere
+  | clear_elsewhere
+
+fn take_step(tab: BrowserTab, step: Step) {
+  match step {
+    :use_table => paste_table(tab, "Under $9 | 6")
+    :use_refused_table => {
+      paste_table(tab, "Under $9 | some")
+      tab.click("Back to the rows")
+    }
+    :paste_cells => tab.paste("People, row 1", "8\t5")
+    :start_from_nothing => tab.click("Start from nothing")
+    :go_back => tab.back()
+    :enter(name) => enter_town(tab, name, [("9", "5", "")])
+    :replace(name) => {
+      take_step(tab, :enter(name))
+      tab.click("Replace")
+    }
+    :forget(name) => forget_by_hand(tab, name)
+    :save_elsewhere(saved) => tab.store(:local, "towns", json.encode(saved))
+    :save_unheard(saved) => tab.store(:local, "towns", json.encode(saved), is_heard: false)
+    :damage_elsewhere => tab.store(:local, "towns", "not a list")
+    :clear_elsewhere => tab.store(:local, "towns", none)
+  }
+}
+
+fn click_if_shown(tab: BrowserTab, button: Str) {
+  if tab.is_visible(button) { tab.click(button) }
+}
+
+// Opens B, takes the steps, and saves nine people as `name`. It says no to any question.
+fn check_saving(tab: BrowserTab, steps: [Step], name: Str) {
+  take_step(tab, :save_elsewhere([town_of("A", 1), town_of("B", 2)]))
   tab.type("Town", "A (saved)")
   tab.type("Town", "B (saved)")
   tab.click("Edit the town")
-
-  for detour in detours {
-    match detour {
-      :start_from_nothing => tab.click("Start from nothing")
-      :go_back => tab.back()
-      :save_in_another_tab => {
-        expected["B"] = 3
-        store(tab, expected)
-      }
-    }
-  }
-
+  for step in steps { take_step(tab, step) }
   tab.type("Town name", name)
   tab.paste("People, row 1", "9\t5")
   tab.click("Line them up")
 
-  is_edit = name == "B" and detours.all(detour => detour == :go_back)
+  var expected = Map<Text, Int>()
+  expected["A"] = 1
+  expected["B"] = if steps.any(step => step is :save_elsewhere(_)) { 3 } else { 2 }
+  is_edit = name == "B" and steps.all(step => step == :go_back)
   if expected.has(name) and not is_edit {
     expect tab.is_visible("Replace your saved {name}?")
     for button in ["Keep editing", "Cancel", "Discard"] { tab.click(button) }
@@ -142,43 +171,43 @@ fn check_saving(tab: BrowserTab, detours: [Detour], name: Str) {
 test "without a question, a saved town is only ever replaced by an edit of itself" {
   set_time_limit(120s)
   name = each("A", "B", "C")
+  steps: List<Step> = [
+    :start_from_nothing,
+    :go_back,
+    :save_elsewhere([town_of("A", 1), town_of("B", 3)]),
+  ]
   tab = open_tab("/")
-  for subset in 0..(1 << Detour.all.size) {
-    check_saving(tab, Detour.all.filter(detour => (subset >> Int(detour)) % 2 == 1), name)
-  }
-}
+  for subset in 0..(1 << steps.size) {
+    var taken = List<Step>()
+    for at, step in steps {
+      if (subset >> at) % 2 == 1 { taken.push(step) }
+    }
 
-// What can happen to the editor's rows, or to the town that they came from.
-type Step = use_table | use_refused_table | paste_cells | clear | save_unheard
-
-fn take_step(tab: BrowserTab, step: Step) {
-  match step {
-    :use_table => {
-      paste_table(tab, "Under $9 | 6")
-      if tab.is_visible("Replace") { tab.click("Replace") }
-    }
-    :use_refused_table => {
-      paste_table(tab, "Under $9 | some")
-      tab.click("Back to the rows")
-    }
-    :paste_cells => tab.paste("People, row 1", "8\t5")
-    :clear => {
-      tab.click("Start from nothing")
-      if tab.is_visible("Discard") { tab.click("Discard") }
-    }
-    :save_unheard => tab.store(:local, "towns", json.encode([town_of("B", 3)]), is_heard: false)
+    check_saving(tab, taken, name)
   }
 }
 
 test "after any two steps, only a saved town's own rows replace it without a question" {
   set_time_limit(120s)
-  first = each(Step.all)
+  steps: List<Step> = [
+    :use_table,
+    :use_refused_table,
+    :paste_cells,
+    :start_from_nothing,
+    :save_unheard([town_of("B", 3)]),
+  ]
+  first = each(steps)
   tab = open_tab("/")
-  for second in Step.all {
-    tab.store(:local, "towns", json.encode([town_of("B", 2)]))
+  for second in steps {
+    take_step(tab, :save_elsewhere([town_of("B", 2)]))
     tab.type("Town", "B (saved)")
     tab.click("Edit the town")
-    for step in [first, second] { take_step(tab, step) }
+    for step in [first, second] {
+      take_step(tab, step)
+      if step == :use_table { click_if_shown(tab, "Replace") }
+      if step == :start_from_nothing { click_if_shown(tab, "Discard") }
+    }
+
     tab.type("Town name", "B")
     tab.paste("People, row 1", "9\t5")
     before = stored(tab)
@@ -206,11 +235,6 @@ fn open_with(written: Str) -> BrowserTab {
   tab.store(:local, "towns", written)
   tab.visit("/")
   tab
-}
-
-fn forget_by_hand(tab: BrowserTab, name: Str) {
-  tab.type("Town", "{name} (saved)")
-  for button in ["Edit the town", "Forget this town", "Forget"] { tab.click(button) }
 }
 
 fn is_in_browser(tab: BrowserTab, text: Str) -> Bool {
@@ -316,24 +340,6 @@ test "a town that couldn't be forgotten stays listed, and the page says so" {
   expect listed(tab) == ["Room 12 (saved)"]
 }
 
-type Event = enter | replace | forget | save_elsewhere | damage_elsewhere | clear_elsewhere
-
-fn cause(tab: BrowserTab, event: Event) {
-  match event {
-    :enter => enter_town(tab, "New", [("9", "5", "")])
-    :replace => {
-      enter_town(tab, "A", [("9", "5", "")])
-      tab.click("Replace")
-    }
-    :forget => forget_by_hand(tab, "A")
-    :save_elsewhere => tab.store(:local, "towns", json.encode([town_of("C", 3)]))
-    :damage_elsewhere => tab.store(:local, "towns", "not a list")
-    :clear_elsewhere => tab.store(:local, "towns", none)
-  }
-
-  if tab.is_visible("Cancel") { tab.click("Cancel") }
-}
-
 // Each town that's listed as saved, with the head count that it opens with.
 fn said_to_be_saved(tab: BrowserTab) -> List<(Text, Text)> {
   listed(tab).filter(name => name.ends_with("(saved)")).map(name => {
@@ -344,10 +350,15 @@ fn said_to_be_saved(tab: BrowserTab) -> List<(Text, Text)> {
 
 test "whatever happens, a town is listed as saved exactly when a new visit finds it" {
   set_time_limit(120s)
-  (event, is_full) = (each(Event.all), each(false, true))
+  steps: List<Step> = [
+    :enter("New"), :replace("A"), :forget("A"), :save_elsewhere([town_of("C", 3)]),
+    :damage_elsewhere, :clear_elsewhere,
+  ]
+  (step, is_full) = (each(steps), each(false, true))
   tab = open_with(json.encode([town_of("A", 1), town_of("B", 2)]))
   tab.set_storage_full(is_full)
-  cause(tab, event)
+  take_step(tab, step)
+  click_if_shown(tab, "Cancel")
   found = said_to_be_saved(open_tab("/"))
   expect said_to_be_saved(tab) == found
 
@@ -360,7 +371,7 @@ test "whatever happens, a town is listed as saved exactly when a new visit finds
 
 test "a save keeps a town that another tab has saved, even if this one didn't hear of it" {
   tab = open_tab("/")
-  tab.store(:local, "towns", json.encode([town_of("A", 1)]), is_heard: false)
+  take_step(tab, :save_unheard([town_of("A", 1)]))
   enter_town(tab, "New", [("3", "50", "")])
   expect listed(tab) == ["A (saved)", "New (saved)"]
 }
