@@ -123,6 +123,22 @@ pub fn tabbed(written: Str) -> Text { written.replace(" | ", "\t").replace(" / "
 // Its open bracket has no mean.
 pub const two_rows = "Under $40,000 | 6 / $100,000+ | 4"
 
+pub const households = """
+  Household income in 2023 | Estimate
+  Total | 131,000,000
+  Less than $15,000 | 7.4%
+  $15,000 to $24,999 | 6.7%
+  $25,000 to $34,999 | 6.9%
+  $35,000 to $49,999 | 10.3%
+  $50,000 to $74,999 | 15.7%
+  $75,000 to $99,999 | 12.1%
+  $100,000 to $149,999 | 17.0%
+  $150,000 to $199,999 | 9.5%
+  $200,000 or more | 14.4%
+  Median income (dollars) | 81,000
+  Mean income (dollars) | 114,500
+  """
+
 pub fn paste_table(tab: BrowserTab, written: Str, town_mean: Str = "") {
   tab.click("Paste a table")
   tab.type("Your table", "")

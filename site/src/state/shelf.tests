@@ -1,11 +1,20 @@
 import json
 import test_tabs { BrowserTab, css, open_blank_tab, open_tab }
-import ../helpers { enter_town, open_editor, paste_table, walker_slider }
+import ../helpers { editor_rows, enter_town, open_editor, paste_table, walker_slider }
 import ../rules/census { Bracket }
 
 with test_tabs
 
 const sample_count = 5
+
+// Saves Millbrook's rows as Room 12, and opens that in the editor.
+fn edit_room() -> BrowserTab {
+  tab = open_editor()
+  tab.type("Town name", "Room 12")
+  tab.click("Line them up")
+  tab.click("Edit the town")
+  tab
+}
 
 test "an entered town is there on the next visit, until it's forgotten" {
   enter_town(open_tab("/"), "Room 12", [("3", "50", "")])
@@ -22,9 +31,8 @@ test "an entered town is there on the next visit, until it's forgotten" {
 
 test "Forget warns of changes only if there are some, and then shows Millbrook" {
   set_time_limit(120s)
-  tab = open_editor()
-  tab.type("Town name", "Room 12")
-  for button in ["Line them up", "Edit the town", "Forget this town"] { tab.click(button) }
+  tab = edit_room()
+  tab.click("Forget this town")
   warning = "Your changes will be discarded too."
   expect tab.is_visible("Forget Room 12?") and not tab.is_visible(warning)
   tab.press("escape")
@@ -84,6 +92,65 @@ test "after Back, the editor still forgets the town that's in its form" {
   tab.click("Forget this town")
   tab.click("Forget")
   expect tab.texts(css("[aria-label=Town] option"))[sample_count..] == ["First (saved)"]
+}
+
+const room_question = "Replace your saved Room 12?"
+
+// How many people a new visit finds in a saved town.
+fn saved_people(name: Str) -> Text {
+  tab = open_tab("/")
+  tab.type("Town", "{name} (saved)")
+  tab.value(walker_slider)
+}
+
+test "a table asks before it replaces the town that's being edited, even once its rows are changed" {
+  set_time_limit(120s)
+  tab = edit_room()
+  paste_table(tab, "Under $40,000 | 6")
+  tab.click("Line them up")
+  expect tab.is_visible(room_question)
+  tab.click("Keep editing")
+  expect editor_rows(tab) == ["Under $40,000 | 6 | $0 | $40,000 | "]
+  expect saved_people("Room 12") == "400"
+
+  tab.type("People, row 1", "7")
+  tab.click("Line them up")
+  expect tab.is_visible(room_question)
+  tab.click("Keep editing")
+  tab.type("Town name", "Six")
+  tab.click("Line them up")
+  expect tab.count(css("dialog")) == 0
+  expect (saved_people("Room 12"), saved_people("Six")) == ("400", "7")
+}
+
+test "a table replaces a saved town on a yes, and an edit or an identical table needs none" {
+  set_time_limit(120s)
+  tab = edit_room()
+  tab.type("People, row 1", "41")
+  tab.click("Line them up")
+  expect tab.count(css("dialog")) == 0 and saved_people("Room 12") == "401"
+
+  tab.click("Edit the town")
+  paste_table(tab, "Under $40,000 | 6")
+  tab.click("Line them up")
+  expect tab.is_visible(room_question)
+  tab.click("Replace")
+  expect saved_people("Room 12") == "6"
+
+  tab.click("Edit the town")
+  paste_table(tab, "Under $40,000 | 6")
+  tab.click("Line them up")
+  expect tab.count(css("dialog")) == 0 and saved_people("Room 12") == "6"
+}
+
+test "a table asks before it replaces a town that this tab didn't hear being saved" {
+  set_time_limit(120s)
+  tab = open_editor()
+  take_step(tab, :save_unheard([town_of("Room 12", 3)]))
+  tab.type("Town name", "Room 12")
+  paste_table(tab, "Under $40,000 | 6")
+  tab.click("Line them up")
+  expect tab.is_visible(room_question) and saved_people("Room 12") == "3"
 }
 
 fn town_of(name: Str, people: Int) -> Census {

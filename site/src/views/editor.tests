@@ -1,5 +1,5 @@
 import test_tabs { BrowserTab, becomes_true, css, open_tab }
-import ../helpers { enter_town, open_editor, open_phone }
+import ../helpers { enter_town, households, open_editor, open_phone, paste_table, tabbed, two_rows }
 
 with test_tabs
 
@@ -265,6 +265,19 @@ test "a highest income that's pasted over an open row closes it" {
   expect not tab.is_checked("And over, row 1") and tab.is_checked("And over, row 2")
 }
 
+test "the most cells, with every bracket open, keep every cent" {
+  set_time_limit(120s)
+  tab = open_editor()
+  tab.paste(
+    "People, row 1",
+    tabbed("2,000 | 900,000,000 | and over | 910,000,000.01 / ".repeat(50)),
+  )
+  tab.click("Line them up")
+  tab.type("Flat tax", "33")
+  expect tab.texts(css(".accounts dd"))[..2] == ["$91,000,000,001,000.00", "$91,000,000,001,000.00"]
+  expect tab.has_text(css(".estimates"), "are estimated from each bracket's mean")
+}
+
 test "on a phone, a bracket is opened by a tap, and given a mean" {
   set_time_limit(120s)
   tab = open_phone(width: 360, height: 740)
@@ -307,4 +320,42 @@ test "a field that gets the focus isn't left under the hint" {
     tab.press("tab")
     expect not tab.bounding_box(css(":focus")).overlaps(tab.bounding_box(css(".more")))
   }
+}
+
+test "a table and its notes fit a phone" {
+  set_time_limit(120s)
+  tab = open_editor()
+  tab.resize(360, 740)
+  paste_table(tab, "{"W".repeat(200)} / {households}")
+  expect not tab.overflows_horizontally(css("dialog, .fields, .notes"))
+  tab.click("Paste a table")
+  expect not tab.overflows_horizontally(css("dialog, pre"))
+}
+
+// How much of the editor shows under each of its last two buttons.
+fn margins(tab: BrowserTab) -> List<F64> {
+  editor = tab.bounding_box(css("dialog.editor"))
+  buttons = tab.bounding_boxes(css("dialog.editor footer button"))
+  buttons.map(button => (editor.y + editor.height - button.y - button.height).round())
+}
+
+test "on a small phone, Cancel and Line them up keep their margin, whatever is said above them" {
+  set_time_limit(120s)
+  tab = open_phone(has_touch: each(true, false))
+  tab.click("Edit the town")
+  expect margins(tab) == [25.0, 25.0]
+  paste_table(tab, households)
+  expect margins(tab) == [25.0, 25.0]
+  expect tab.is_visible(css(".rows .more")) and not tab.is_visible(css(".preface .more"))
+
+  // These notes are too long to show whole, and the open bracket is refused for having no mean.
+  paste_table(tab, "{"A heading that's passed over / ".repeat(20)}{two_rows}")
+  tab.click("Replace")
+  expect tab.is_visible(css(".alert.danger")) and margins(tab) == [25.0, 25.0]
+  expect tab.is_visible(css(".rows .more")) and tab.is_visible(css(".preface .more"))
+
+  // With a keyboard up, there's so little room that the whole editor scrolls.
+  tab.resize(375, 350)
+  tab.scroll_by(css("dialog.editor h2"), 0.0, 1000.0)
+  expect becomes_true(2s, () => margins(tab) == [25.0, 25.0])
 }

@@ -1,6 +1,6 @@
-import test_tabs { BrowserTab, becomes_true, css, open_tab }
+import test_tabs { BrowserTab, css, open_tab }
 import ../helpers {
-  editor_rows, has_shadow, ink, open_editor, open_phone, paste_table, tabbed, two_rows,
+  editor_rows, has_shadow, households, ink, open_editor, paste_table, tabbed, two_rows,
   walker_slider,
 }
 
@@ -9,22 +9,6 @@ with test_tabs
 fn total_and_time(tab: BrowserTab) -> (Text, Text) {
   (tab.texts(css(".accounts dd"))[1], tab.texts(css(".verdict strong"))[0])
 }
-
-const households = """
-  Household income in 2023 | Estimate
-  Total | 131,000,000
-  Less than $15,000 | 7.4%
-  $15,000 to $24,999 | 6.7%
-  $25,000 to $34,999 | 6.9%
-  $35,000 to $49,999 | 10.3%
-  $50,000 to $74,999 | 15.7%
-  $75,000 to $99,999 | 12.1%
-  $100,000 to $149,999 | 17.0%
-  $150,000 to $199,999 | 9.5%
-  $200,000 or more | 14.4%
-  Median income (dollars) | 81,000
-  Mean income (dollars) | 114,500
-  """
 
 test "a country's percents are marched, with a tail that's worked out from its mean" {
   set_time_limit(120s)
@@ -232,16 +216,6 @@ test "Start from nothing clears the table and what was said of it" {
   expect tab.value("Your table") == ""
 }
 
-test "a table and its notes fit a phone" {
-  set_time_limit(120s)
-  tab = open_editor()
-  tab.resize(360, 740)
-  paste_table(tab, "{"W".repeat(200)} / {households}")
-  expect not tab.overflows_horizontally(css("dialog, .fields, .notes"))
-  tab.click("Paste a table")
-  expect not tab.overflows_horizontally(css("dialog, pre"))
-}
-
 test "the largest table keeps every cent" {
   set_time_limit(120s)
   tab = open_editor()
@@ -250,116 +224,6 @@ test "the largest table keeps every cent" {
   tab.click("Line them up")
   tab.type("Flat tax", "33")
   expect tab.texts(css(".accounts dd"))[..2] == ["$45,038,000,000,020.00", "$45,038,000,000,020.00"]
-}
-
-test "the most cells, with every bracket open, keep every cent" {
-  set_time_limit(120s)
-  tab = open_editor()
-  tab.paste(
-    "People, row 1",
-    tabbed("2,000 | 900,000,000 | and over | 910,000,000.01 / ".repeat(50)),
-  )
-  tab.click("Line them up")
-  tab.type("Flat tax", "33")
-  expect tab.texts(css(".accounts dd"))[..2] == ["$91,000,000,001,000.00", "$91,000,000,001,000.00"]
-  expect tab.has_text(css(".estimates"), "are estimated from each bracket's mean")
-}
-
-// How much of the editor shows under each of its last two buttons.
-fn margins(tab: BrowserTab) -> List<F64> {
-  editor = tab.bounding_box(css("dialog.editor"))
-  buttons = tab.bounding_boxes(css("dialog.editor footer button"))
-  buttons.map(button => (editor.y + editor.height - button.y - button.height).round())
-}
-
-test "on a small phone, Cancel and Line them up keep their margin, whatever is said above them" {
-  set_time_limit(120s)
-  tab = open_phone(has_touch: each(true, false))
-  tab.click("Edit the town")
-  expect margins(tab) == [25.0, 25.0]
-  paste_table(tab, households)
-  expect margins(tab) == [25.0, 25.0]
-  expect tab.is_visible(css(".rows .more")) and not tab.is_visible(css(".preface .more"))
-
-  // These notes are too long to show whole, and the open bracket is refused for having no mean.
-  paste_table(tab, "{"A heading that's passed over / ".repeat(20)}{two_rows}")
-  tab.click("Replace")
-  expect tab.is_visible(css(".alert.danger")) and margins(tab) == [25.0, 25.0]
-  expect tab.is_visible(css(".rows .more")) and tab.is_visible(css(".preface .more"))
-
-  // With a keyboard up, there's so little room that the whole editor scrolls.
-  tab.resize(375, 350)
-  tab.scroll_by(css("dialog.editor h2"), 0.0, 1000.0)
-  expect becomes_true(2s, () => margins(tab) == [25.0, 25.0])
-}
-
-const room_question = "Replace your saved Room 12?"
-
-// Saves Millbrook's rows as Room 12, and opens that in the editor.
-fn edit_room() -> BrowserTab {
-  tab = open_editor()
-  tab.type("Town name", "Room 12")
-  tab.click("Line them up")
-  tab.click("Edit the town")
-  tab
-}
-
-// How many people a new visit finds in a saved town.
-fn saved_people(name: Str) -> Text {
-  tab = open_tab("/")
-  tab.type("Town", "{name} (saved)")
-  tab.value(walker_slider)
-}
-
-test "a table asks before it replaces the town that's being edited, even once its rows are changed" {
-  set_time_limit(120s)
-  tab = edit_room()
-  paste_table(tab, "Under $40,000 | 6")
-  tab.click("Line them up")
-  expect tab.is_visible(room_question)
-  tab.click("Keep editing")
-  expect editor_rows(tab) == ["Under $40,000 | 6 | $0 | $40,000 | "]
-  expect saved_people("Room 12") == "400"
-
-  tab.type("People, row 1", "7")
-  tab.click("Line them up")
-  expect tab.is_visible(room_question)
-  tab.click("Keep editing")
-  tab.type("Town name", "Six")
-  tab.click("Line them up")
-  expect tab.count(css("dialog")) == 0
-  expect (saved_people("Room 12"), saved_people("Six")) == ("400", "7")
-}
-
-test "a table replaces a saved town on a yes, and an edit or an identical table needs none" {
-  set_time_limit(120s)
-  tab = edit_room()
-  tab.type("People, row 1", "41")
-  tab.click("Line them up")
-  expect tab.count(css("dialog")) == 0 and saved_people("Room 12") == "401"
-
-  tab.click("Edit the town")
-  paste_table(tab, "Under $40,000 | 6")
-  tab.click("Line them up")
-  expect tab.is_visible(room_question)
-  tab.click("Replace")
-  expect saved_people("Room 12") == "6"
-
-  tab.click("Edit the town")
-  paste_table(tab, "Under $40,000 | 6")
-  tab.click("Line them up")
-  expect tab.count(css("dialog")) == 0 and saved_people("Room 12") == "6"
-}
-
-test "a table asks before it replaces a town that this tab didn't hear being saved" {
-  set_time_limit(120s)
-  tab = open_editor()
-  room = `[{"name":"Room 12","brackets":[{"name":"All","people":3,"from":5,"to":5}]}]`
-  tab.store(:local, "towns", room, is_heard: false)
-  tab.type("Town name", "Room 12")
-  paste_table(tab, "Under $40,000 | 6")
-  tab.click("Line them up")
-  expect tab.is_visible(room_question) and saved_people("Room 12") == "3"
 }
 
 const subtotal = "$100,000 and over | 10 | $175,000 / "
