@@ -1,6 +1,6 @@
 // Where things fall on the canvas in one frame of the parade.
-import ../rules/camera { Camera, has_room, place_at, yardstick }
-import ../rules/parade { Parade }
+import ../rules/camera { Camera, has_room, keeps_hold, yardstick }
+import ../rules/frame { Frame }
 
 const street_depth = 68.0
 const headroom = 24.0
@@ -8,31 +8,21 @@ const headroom = 24.0
 // `unit` is how many pixels tall the mean's shadow is.
 pub data Shot { width: F64, height: F64, ground: F64, lamp_x: F64, camera: Camera, unit: F64 }
 
-pub fn Shot.new(
-  size: (F64, F64),
-  before: Parade,
-  after: Parade,
-  progress: F64,
-  held: Camera?,
-) -> Shot {
+pub fn Shot.new(size: (F64, F64), frame: Frame, held: Camera?) -> Shot {
   // The picture is taken by a camera that has room for everyone who has reached the lamp.
-  claim every place in 0..=place_at(progress, before) {
-    max(before.incomes[place], after.incomes[place]) <= result.camera.ceiling
-  }
+  claim has_room(result.camera, frame)
 
-  // If the held camera has that room, it's the one.
-  claim if held is some(kept) and has_room(kept, before, after, place_at(progress, before)) {
-    result.camera.ceiling == kept.ceiling
-  }
+  // A held one moves only if it must, and then just far enough.
+  claim if held is some(kept) { keeps_hold(result.camera, kept, frame) }
 
   (width, height) = size
   ground = height - street_depth
   chosen = match held {
-    some(kept) => Camera.holding(kept, before, after, progress)
-    none => Camera.following(before, after, progress)
+    some(kept) => Camera.holding(kept, frame)
+    none => Camera.following(frame)
   }
 
-  unit = chosen.height_of(yardstick(before), ground - headroom)
+  unit = chosen.height_of(yardstick(frame.before), ground - headroom)
   Shot { width, height, ground, lamp_x: width * 0.7, camera: chosen, unit }
 }
 

@@ -1,8 +1,7 @@
 // The parade as it passes the lamp, drawn from back to front.
 import browser
-import ../rules/camera { Camera, place_at, yardstick }
-import ../rules/march { March }
-import ../rules/parade { Parade }
+import ../rules/camera { Camera, yardstick }
+import ../rules/frame { Frame }
 import ./buildings
 import ./lamp
 import ./pen { Pen, average_name, cream, label, tag }
@@ -11,33 +10,24 @@ import ./shot { Shot }
 import ./sky
 import ./walkers { Walker }
 
-pub fn draw(
-  pen: Pen,
-  size: (F64, F64),
-  before: Parade,
-  after: Parade,
-  march: March,
-  held: Camera?,
-) {
-  progress = march.progress
-  shot = Shot(size, before, after, progress, held)
-  lit = place_at(progress, before)
-  in_view = walkers.in_view(shot, before, after, march)
+pub fn draw(pen: Pen, size: (F64, F64), frame: Frame, held: Camera?) {
+  shot = Shot(size, frame, held)
+  in_view = walkers.in_view(shot, frame)
 
-  sky.draw(pen, shot, F64(after.incomes[lit]) / yardstick(before))
+  sky.draw(pen, shot, F64(frame.after.incomes[frame.last_lit]) / yardstick(frame.before))
   buildings.draw(pen, shot)
-  ruler.draw_lines(pen, shot, before.mean())
+  ruler.draw_lines(pen, shot, frame.before.mean())
   for walker in in_view {
-    if walker.place > lit { continue }
-    pen.global_alpha = walker.light(progress)
-    draw_change(pen, shot, walker, before.incomes[walker.place], after.incomes[walker.place])
+    if not walker.is_lit { continue }
+    pen.global_alpha = walker.light(frame.progress)
+    draw_change(pen, shot, frame, walker)
   }
 
   pen.global_alpha = 1
   lamp.draw_street(pen, shot)
-  for walker in in_view { walker.draw_body(pen, shot, walker.place <= lit) }
+  for walker in in_view { walker.draw_body(pen, shot) }
   lamp.draw(pen, shot)
-  draw_words(pen, shot, before, after, progress)
+  draw_words(pen, shot, frame)
   if held is some(kept) and kept != shot.camera { draw_notice(pen, shot) }
 }
 
@@ -49,20 +39,19 @@ fn draw_notice(pen: Pen, shot: Shot) {
 }
 
 // The taller of the two goes behind, so that both can be seen.
-fn draw_change(pen: Pen, shot: Shot, walker: Walker, before: Int, after: Int) {
+fn draw_change(pen: Pen, shot: Shot, frame: Frame, walker: Walker) {
+  (before, after) = (frame.before.incomes[walker.place], frame.after.incomes[walker.place])
   if before > after { walker.draw_ghost(pen, shot, before) }
   walker.draw_shadow(pen, shot, after)
   if before < after { walker.draw_ghost(pen, shot, before) }
 }
 
-fn draw_words(pen: Pen, shot: Shot, before: Parade, after: Parade, progress: F64) {
-  average = after.average_walker()
-  (x, top) = (walkers.x_of(shot, before, average, progress), shot.y_of(F64(after.incomes[average])))
-  if average > place_at(progress, before) or x < 0.0 {
-    return ruler.draw_labels(pen, shot, before.mean(), none)
-  }
+fn draw_words(pen: Pen, shot: Shot, frame: Frame) {
+  (average, mean) = (frame.after.average_walker(), frame.before.mean())
+  (x, top) = (walkers.x_of(shot, frame, average), shot.y_of(F64(frame.after.incomes[average])))
+  if not frame.is_lit(average) or x < 0.0 { return ruler.draw_labels(pen, shot, mean, none) }
 
   y = max(top - 46.0, 16.0)
-  ruler.draw_labels(pen, shot, before.mean(), (x, y))
+  ruler.draw_labels(pen, shot, mean, (x, y))
   tag(pen, average_name(shot.width), x, y, (0.0, shot.width), points_at: (x, top - 6.0))
 }

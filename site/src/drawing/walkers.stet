@@ -1,9 +1,8 @@
 // The residents, and the shadows of those who have reached the lamp.
 import browser
-import ../rules/camera { ease, place_at }
+import ../rules/camera { ease }
+import ../rules/frame { Frame, place_at }
 import ../rules/lanes
-import ../rules/march { March }
-import ../rules/parade { Parade }
 import ./figure
 import ./pen { Pen, crimson, ink, polygon }
 import ./shot { Shot }
@@ -12,28 +11,28 @@ import ./shot { Shot }
 const narrowest_figure = 3.0
 
 // Someone who's in the picture. `lane` is how many pixels wide their part of the street is.
-pub data Walker { place: Int, x: F64, lane: F64, outline: Path2D?, is_average: Bool }
+pub data Walker { place: Int, x: F64, lane: F64, outline: Path2D?, is_lit: Bool, is_average: Bool }
 
 // Everyone in the picture, richest first. Where several share a pixel, the richest stands for them,
 // but the walker at the lamp and the average one are never left out.
-pub fn in_view(shot: Shot, before: Parade, after: Parade, march: March) -> List<Walker> {
-  progress = march.progress
-  (lit, average) = (place_at(progress, before), after.average_walker())
-  var found = List<Walker>(), place = last_in_view(shot, before, progress)
+pub fn in_view(shot: Shot, frame: Frame) -> List<Walker> {
+  average = frame.after.average_walker()
+  var found = List<Walker>(), place = last_in_view(shot, frame)
   while place >= 0 {
-    x = x_of(shot, before, place, progress)
-    lane = lanes.width(before, place) * shot.unit
+    x = x_of(shot, frame, place)
+    lane = lanes.width(frame.before, place) * shot.unit
     if shot.walker_x(x) + lane < 0.0 { break }
     outline = if lane >= narrowest_figure {
-      some(figure.outline(place - march.skipped, progress))
+      some(figure.outline(place - frame.skipped, frame.progress))
     } else {
       none
     }
 
-    found.push(Walker { place, x, lane: max(lane, 1.0), outline, is_average: place == average })
+    (is_lit, is_average) = (frame.is_lit(place), place == average)
+    found.push(Walker { place, x, lane: max(lane, 1.0), outline, is_lit, is_average })
 
-    var next = place - (1.0 / lane).to_int_clamped(1, before.people())
-    if place > lit { next = max(next, lit) }
+    var next = place - (1.0 / lane).to_int_clamped(1, frame.before.people())
+    if not is_lit { next = max(next, frame.last_lit) }
     if place > average { next = max(next, average) }
     place = next
   }
@@ -41,14 +40,15 @@ pub fn in_view(shot: Shot, before: Parade, after: Parade, march: March) -> List<
   found
 }
 
-pub fn x_of(shot: Shot, before: Parade, place: Int, progress: F64) -> F64 {
-  shot.lamp_x + (lanes.center(before, place) - lanes.at_lamp(before, progress)) * shot.unit
+pub fn x_of(shot: Shot, frame: Frame, place: Int) -> F64 {
+  from_lamp = lanes.center(frame.before, place) - lanes.at_lamp(frame.before, frame.progress)
+  shot.lamp_x + from_lamp * shot.unit
 }
 
 // No lane is narrower than the mean's, which limits how many can be waiting in sight.
-fn last_in_view(shot: Shot, before: Parade, progress: F64) -> Int {
+fn last_in_view(shot: Shot, frame: Frame) -> Int {
   waiting = (shot.width - shot.lamp_x) / (lanes.width_per_height * shot.unit)
-  place_at(progress + 1.1 * waiting + 1.0, before)
+  place_at(frame.progress + 1.1 * waiting + 1.0, frame.before)
 }
 
 // A shadow fades in at its full height, as its walker takes the last half step to the lamp.
@@ -75,11 +75,11 @@ pub fn Walker.draw_ghost(self, pen: Pen, shot: Shot, income: Int) {
   pen.stroke(ghost)
 }
 
-pub fn Walker.draw_body(self, pen: Pen, shot: Shot, is_lit: Bool) {
+pub fn Walker.draw_body(self, pen: Pen, shot: Shot) {
   (x, height) = (shot.walker_x(@x), shot.walker_height())
-  color = if @is_average { "#ff6b8b" } else if is_lit { "#ffe6b8" } else { "#9c8fc4" }
+  color = if @is_average { "#ff6b8b" } else if @is_lit { "#ffe6b8" } else { "#9c8fc4" }
   if @outline is some(outline) {
-    if is_lit { @draw_trail(pen, shot) }
+    if @is_lit { @draw_trail(pen, shot) }
     figure.fill(pen, figure.standing(outline, (x, shot.path_y()), height), color)
   } else {
     pen.fill_style = color

@@ -1,20 +1,34 @@
 // One scale for all the shadows in a picture. Nothing is cut down to fit, so it's the scale that
 // gives way to a giant.
+import ./frame { Frame, place_at }
 import ./parade { Parade }
 
 // `ceiling` is the income whose shadow would just fill the picture.
 pub type Camera { pub readonly ceiling: Int }
   claim @ceiling > 0
 
-// Frames the walkers up to `last_lit`, both before the tax and after it. It pulls back from the
-// `wanted` ceiling as far as it must.
-fn Camera.framing(before: Parade, after: Parade, last_lit: Int, wanted: Int) -> Camera {
-  require 0 <= last_lit < min(before.incomes.size, after.incomes.size)
-  claim every place in 0..=last_lit {
-    before.incomes[place] <= result.ceiling and after.incomes[place] <= result.ceiling
+// Whether the walkers who are lit all fit, both before the tax and after it.
+pub spec fn has_room(camera: Camera, frame: Frame) -> Bool {
+  every place in 0..=frame.last_lit {
+    frame.before.incomes[place] <= camera.ceiling and frame.after.incomes[place] <= camera.ceiling
   }
+}
 
-  tallest = max(before.incomes[last_lit], after.incomes[last_lit])
+// Whether `camera` has the held scale if that has room, and has otherwise pulled back just far
+// enough for the walker at the lamp.
+pub spec fn keeps_hold(camera: Camera, held: Camera, frame: Frame) -> Bool {
+  if has_room(held, frame) {
+    camera.ceiling == held.ceiling
+  } else {
+    camera.ceiling == max(frame.before.incomes[frame.last_lit], frame.after.incomes[frame.last_lit])
+  }
+}
+
+// Pulls back from the `wanted` ceiling as far as it must.
+fn Camera.framing(frame: Frame, wanted: Int) -> Camera {
+  claim has_room(result, frame)
+
+  tallest = max(frame.before.incomes[frame.last_lit], frame.after.incomes[frame.last_lit])
   Camera { ceiling: max(max(wanted, tallest), 1) }
 }
 
@@ -29,59 +43,31 @@ pub fn Camera.height_of(self, cents: F64, room: F64) -> F64 {
   cents / F64(@ceiling) * room
 }
 
-// `progress` is a place in the parade, or a point on the way from one place to the next.
-pub fn place_at(progress: F64, parade: Parade) -> Int {
-  claim 0 <= result < parade.incomes.size
-  claim if 0.0 <= progress <= F64(parade.incomes.size - 1) {
-    (F64(result) - progress).abs() <= 0.500001
-  }
-
-  progress.round().to_int_clamped(0, parade.people() - 1)
-}
-
 // A walker is lit from halfway through their step to the lamp, so the camera uses the first half
 // to make room. It goes by incomes before tax, since zooming in on a taxed giant would hide the
 // tax.
-pub fn Camera.following(before: Parade, after: Parade, progress: F64) -> Camera {
-  require before.incomes.size == after.incomes.size
-  claim every place in 0..=place_at(progress, before) {
-    before.incomes[place] <= result.ceiling and after.incomes[place] <= result.ceiling
-  }
-
+pub fn Camera.following(frame: Frame) -> Camera {
+  claim has_room(result, frame)
   claim never panics
   claim terminates
 
+  before = frame.before
+  progress = frame.progress
   leaving = roomy_ceiling(before, place_at(progress.floor(), before))
   arriving = roomy_ceiling(before, place_at(progress.ceil(), before))
   wanted = leaving * (arriving / leaving).pow(ease(2.0 * (progress - progress.floor())))
-  Camera.framing(before, after, place_at(progress, before), wanted.ceil().to_int() else 0)
+  Camera.framing(frame, wanted.ceil().to_int() else 0)
 }
 
 // Keeps the scale of `held`, which may have come from another town. Cutting off a giant would
 // shorten them, so it pulls back for as long as someone who is lit wouldn't fit.
-pub fn Camera.holding(held: Camera, before: Parade, after: Parade, progress: F64) -> Camera {
-  require before.incomes.size == after.incomes.size
-  spec lit = place_at(progress, before)
-  claim has_room(result, before, after, lit)
-
-  // It moves only if it must, and then just far enough for the walker at the lamp.
-  claim if has_room(held, before, after, lit) {
-    result.ceiling == held.ceiling
-  } else {
-    result.ceiling == max(before.incomes[lit], after.incomes[lit])
-  }
-
+pub fn Camera.holding(held: Camera, frame: Frame) -> Camera {
+  claim has_room(result, frame)
+  claim keeps_hold(result, held, frame)
   claim never panics
   claim terminates
 
-  Camera.framing(before, after, place_at(progress, before), held.ceiling)
-}
-
-// Whether the walkers up to `last_lit` all fit, both before the tax and after it.
-pub spec fn has_room(camera: Camera, before: Parade, after: Parade, last_lit: Int) -> Bool {
-  every place in 0..=last_lit {
-    before.incomes[place] <= camera.ceiling and after.incomes[place] <= camera.ceiling
-  }
+  Camera.framing(frame, held.ceiling)
 }
 
 fn roomy_ceiling(parade: Parade, place: Int) -> F64 {

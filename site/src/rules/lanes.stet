@@ -2,7 +2,8 @@
 //
 // Each walker has a lane that's wide enough for their untaxed shadow and for the mean's. A tax only
 // moves an income toward the mean, so nobody has to shuffle along as it's dragged.
-import ./camera { place_at, yardstick }
+import ./camera { yardstick }
+import ./frame { place_at }
 import ./parade { Parade }
 
 pub const width_per_height = 0.3

@@ -1,5 +1,6 @@
 // How the parade moves as time passes.
-import ./camera { ease, place_at }
+import ./camera { ease }
+import ./frame { place_at }
 import ./parade { Parade }
 
 // The crowd takes about this long to pass, however large it is.

@@ -1,5 +1,5 @@
 // How far the parade has come, and the ways to move it.
-import ../rules/camera { place_at }
+import ../rules/frame { place_at }
 import ../rules/march { March }
 import ./lesson
 

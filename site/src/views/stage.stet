@@ -5,6 +5,7 @@ import ../drawing/curve
 import ../drawing/pen { Pen }
 import ../drawing/plot { Plot }
 import ../drawing/street
+import ../rules/frame { Frame }
 import ../rules/shares
 import ../rules/words
 import ../state/hold
@@ -58,7 +59,10 @@ pub view Stage() {
     before = lesson.town.parade
     after = lesson.payout.after
     match scene.shown {
-      :street => street.draw(pen, @size, before, after, playback.now, hold.held)
+      :street => {
+        frame = Frame(before, after, playback.now.progress, skipped: playback.now.skipped)
+        street.draw(pen, @size, frame, hold.held)
+      }
       :curve if not after.has_income() => Plot(@size).draw_empty(pen)
       :curve => {
         curve.draw(pen, @size, before, after, playback.place, scene.laid)
