@@ -110,15 +110,15 @@ fn Piece.is_figure(self) -> Bool {
 // A figure keeps a person's proportions, unless it's so low that it would spill out of the light.
 fn Piece.shape(self, plot: Plot) -> Path2D {
   is_doll = @length() < shortest_costume and @run() > @rise() / 3.0
-  (outline, reach) = if is_doll {
+  (upright, reach) = if is_doll {
     (figure.doll(), figure.doll_reach)
   } else {
-    (figure.outline(@place, 0.0), figure.outline_reach)
+    (figure.silhouette(@place, 0.0), figure.silhouette_reach)
   }
 
   room = plot.light_bottom() - (@feet.1 + @head.1) / 2.0
   build = min(@length(), min(broadest_build, room / reach))
-  figure.leaning(outline, @feet, @head, max(@rise(), build))
+  figure.leaning(upright, @feet, @head, max(@rise(), build))
 }
 
 // The average walker's goes in front, where no neighbor can hide it.

@@ -1,13 +1,13 @@
-// A person in profile, walking to the left. Every outline is exactly 100 tall, hat and all, so
+// A person in profile, walking to the left. Every figure is exactly 100 tall, hat and all, so
 // what someone wears never changes the height of their shadow.
 import browser
 import math { pi }
 import ./pen { Pen }
 
-const outline_height = 100.0
+const drawn_height = 100.0
 
 // How far each kind of figure reaches to either side, as a share of its height.
-pub const outline_reach = 0.15
+pub const silhouette_reach = 0.15
 pub const doll_reach = 0.34
 
 // `hat` is part of an SVG path, from the nape to the brow, with y going up. The coat or the skirt
@@ -21,7 +21,7 @@ table Costume | hem: F64 | flare: F64 | hat: Str {
 }
 
 // `look` is any number, which chooses the costume. `steps` is how far they've walked.
-pub fn outline(look: Int, steps: F64) -> Path2D {
+pub fn silhouette(look: Int, steps: F64) -> Path2D {
   costume = Costume.all[(2 * look + look / 5 + 3).floor_mod(Costume.all.size)]
   stride = 0.35 + 0.65 * (steps * pi + F64(look)).sin().abs()
   (hem, flare, hand) = (costume.hem, costume.flare, 8.0 + 5.0 * stride)
@@ -47,16 +47,16 @@ pub fn doll() -> Path2D {
   Path2D("{head} {left} {right} Z")
 }
 
-// Moves an outline so that its soles are at `feet`, and its top is at `head`. It's as broad as
+// Moves a figure so that its soles are at `feet`, and its top is at `head`. It's as broad as
 // someone who stands `build` pixels tall.
 pub fn leaning(shape: Path2D, feet: (F64, F64), head: (F64, F64), build: F64) -> Path2D {
-  (run, rise) = ((head.0 - feet.0) / outline_height, (feet.1 - head.1) / outline_height)
+  (run, rise) = ((head.0 - feet.0) / drawn_height, (feet.1 - head.1) / drawn_height)
   tilt = run.atan2(rise)
   placed = Path2D()
   placed.add_path(
     shape,
-    a: build / outline_height * tilt.cos(),
-    b: build / outline_height * tilt.sin(),
+    a: build / drawn_height * tilt.cos(),
+    b: build / drawn_height * tilt.sin(),
     c: run,
     d: -rise,
     e: feet.0,

@@ -41,9 +41,9 @@ fn draw_notice(pen: Pen, shot: Shot) {
 // The taller of the two goes behind, so that both can be seen.
 fn draw_change(pen: Pen, shot: Shot, frame: Frame, walker: Walker) {
   (before, after) = (frame.before.incomes[walker.place], frame.after.incomes[walker.place])
-  if before > after { walker.draw_ghost(pen, shot, before) }
+  if before > after { walker.draw_outline(pen, shot, before) }
   walker.draw_shadow(pen, shot, after)
-  if before < after { walker.draw_ghost(pen, shot, before) }
+  if before < after { walker.draw_outline(pen, shot, before) }
 }
 
 fn draw_words(pen: Pen, shot: Shot, frame: Frame) {

@@ -11,7 +11,14 @@ import ./shot { Shot }
 const narrowest_figure = 3.0
 
 // Someone who's in the picture. `lane` is how many pixels wide their part of the street is.
-pub data Walker { place: Int, x: F64, lane: F64, outline: Path2D?, is_lit: Bool, is_average: Bool }
+pub data Walker {
+  place: Int,
+  x: F64,
+  lane: F64,
+  silhouette: Path2D?,
+  is_lit: Bool,
+  is_average: Bool,
+}
 
 // Everyone in the picture, richest first. Where several share a pixel, the richest stands for them,
 // but the walker at the lamp and the average one are never left out.
@@ -22,14 +29,14 @@ pub fn in_view(shot: Shot, frame: Frame) -> List<Walker> {
     x = x_of(shot, frame, place)
     lane = lanes.width(frame.before, place) * shot.unit
     if shot.walker_x(x) + lane < 0.0 { break }
-    outline = if lane >= narrowest_figure {
-      some(figure.outline(place - frame.skipped, frame.progress))
+    silhouette = if lane >= narrowest_figure {
+      some(figure.silhouette(place - frame.skipped, frame.progress))
     } else {
       none
     }
 
     (is_lit, is_average) = (frame.is_lit(place), place == average)
-    found.push(Walker { place, x, lane: max(lane, 1.0), outline, is_lit, is_average })
+    found.push(Walker { place, x, lane: max(lane, 1.0), silhouette, is_lit, is_average })
 
     var next = place - (1.0 / lane).to_int_clamped(1, frame.before.people())
     if not is_lit { next = max(next, frame.last_lit) }
@@ -57,30 +64,30 @@ pub fn Walker.light(self, progress: F64) -> F64 { ease(2.0 * (progress - F64(@pl
 pub fn Walker.draw_shadow(self, pen: Pen, shot: Shot, income: Int) {
   height = shot.height_of(F64(income))
   color = if @is_average { crimson } else { ink }
-  if @outline is some(outline) {
-    figure.fill(pen, figure.standing(outline, (@x, shot.ground), height), color)
+  if @silhouette is some(silhouette) {
+    figure.fill(pen, figure.standing(silhouette, (@x, shot.ground), height), color)
   } else {
     pen.fill_style = color
     pen.fill_rect(@x - @lane / 2.0, shot.ground - height, @lane + 0.5, height)
   }
 }
 
-// The outline of the shadow that they had before the tax.
-pub fn Walker.draw_ghost(self, pen: Pen, shot: Shot, income: Int) {
+// The pale outline of the shadow that they had before the tax.
+pub fn Walker.draw_outline(self, pen: Pen, shot: Shot, income: Int) {
   height = shot.height_of(F64(income))
-  ghost = figure.standing(@outline else return, (@x, shot.ground), height)
-  figure.fill(pen, ghost, "rgb(255 246 224 / 0.16)")
+  outline = figure.standing(@silhouette else return, (@x, shot.ground), height)
+  figure.fill(pen, outline, "rgb(255 246 224 / 0.16)")
   pen.stroke_style = "rgb(255 246 224 / 0.8)"
   pen.line_width = (height / 120.0).clamp(0.2, 1.5)
-  pen.stroke(ghost)
+  pen.stroke(outline)
 }
 
 pub fn Walker.draw_body(self, pen: Pen, shot: Shot) {
   (x, height) = (shot.walker_x(@x), shot.walker_height())
   color = if @is_average { "#ff6b8b" } else if @is_lit { "#ffe6b8" } else { "#9c8fc4" }
-  if @outline is some(outline) {
+  if @silhouette is some(silhouette) {
     if @is_lit { @draw_trail(pen, shot) }
-    figure.fill(pen, figure.standing(outline, (x, shot.path_y()), height), color)
+    figure.fill(pen, figure.standing(silhouette, (x, shot.path_y()), height), color)
   } else {
     pen.fill_style = color
     pen.fill_rect(x - 0.3, shot.path_y() - 0.4 * height, 0.6, 0.4 * height)
