@@ -12,7 +12,7 @@ import ../state/hold
 import ../state/lesson
 import ../state/playback
 import ../state/scene
-import ./swipes { Swipes }
+import ./swipes { Drags }
 
 const pixels_per_walker = 50.0
 
@@ -20,8 +20,7 @@ pub view Stage() {
   var canvas: HTMLCanvasElement? = none
   var size = (0.0, 0.0)
   var density = 1.0
-  var pointers = gestures.Pointers.new()
-  var swipes = Swipes()
+  var drags = Drags()
 
   live description = match scene.shown {
     :street => "The residents pass a lamp, with shadows as tall as their incomes"
@@ -71,32 +70,20 @@ pub view Stage() {
     }
   }
 
-  // The first motion also covers any moves that were held back while a finger might have scrolled.
-  fn follow(event: PointerEvent) {
-    if @pointers.move(event) is some(motion) { drag(motion, @size) }
-  }
-
   <canvas
     role="img"
     aria-label={@description}
     on.mount={watch(element)}
-    on.pointerdown={
-      @swipes.press(event)
-      @pointers.press(event)
-    }
-    on.pointermove={
-      @swipes.move(event)
-      if not @swipes.may_scroll(event) { follow(event) }
-    }
+    on.pointerdown={@drags.press(event)}
+    on.pointermove={if @drags.move(event) is some(motion) { drag(motion, @size) }}
     on.pointerup={
-      if @swipes.may_scroll(event) { follow(event) }
-      @swipes.end(event)
-      if @pointers.lift(event) and scene.shown == :curve { point_at_curve(event.x, @size) }
+      lift = @drags.lift(event)
+      if lift.held_back is some(motion) { drag(motion, @size) }
+      if lift.is_tap and scene.shown == :curve { point_at_curve(event.x, @size) }
       playback.let_go()
     }
     on.pointercancel={
-      @swipes.end(event)
-      @pointers.cancel(event)
+      @drags.cancel(event)
       playback.let_go()
     }
   ></canvas>
