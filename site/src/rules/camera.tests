@@ -19,13 +19,6 @@ test "a tax on the giant doesn't bring the camera closer" {
   expect Camera.following(Frame(before, after, 2.0)) == Camera.following(Frame(before, before, 2.0))
 }
 
-test "the shadow at the lamp always fits" (first: Income, others: List<Income>, moment: u8) {
-  parade = Parade((others + [first]).sorted())
-  progress = F64(others.size) * F64(moment) / 255.0
-  income = parade.incomes[place_at(progress, parade)]
-  expect Camera.following(Frame(parade, parade, progress)).height_of(F64(income), 500.0) <= 500.0
-}
-
 test "under any policy, every lit shadow and outline fits, and the camera stays put" (
   first: Income,
   others: List<Income>,

@@ -10,7 +10,7 @@ import ./words { money }
 // An open bracket has this for its highest income.
 pub const and_over = "and over"
 
-// `set_aside` is the highest income from before the row was opened, in case it's closed again.
+// `to_when_closed` keeps the highest income of a row that's been opened, in case it's closed again.
 pub data Row {
   id: Int,
   name: Text = "",
@@ -18,7 +18,7 @@ pub data Row {
   from: Text = "",
   to: Text = "",
   mean: Text = "",
-  set_aside: Text = "",
+  to_when_closed: Text = "",
 }
 
 pub Row is fields.Fields
@@ -61,9 +61,9 @@ pub fn Row.is_open(self) -> Bool { unicode.trim(@to).equals_no_case_ascii(and_ov
 
 pub fn Row.set_open(edit self, is_open: Bool) {
   if is_open {
-    @set_aside = replace(edit @to, and_over)
+    @to_when_closed = replace(edit @to, and_over)
   } else {
-    @to = replace(edit @set_aside, "")
+    @to = replace(edit @to_when_closed, "")
   }
 }
 

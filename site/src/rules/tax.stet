@@ -3,7 +3,7 @@
 // Each person's tax is rounded up to a whole cent. The pot is shared equally, and the cents that
 // won't divide go one each to the last walkers, who paid the most. To give them to the first would
 // lift someone above an equal who is behind them, and the parade would have to be reshuffled.
-import ./parade { Income, Parade, is_poorest_first }
+import ./parade { Income, Parade }
 
 pub type Percent = Int where 0 <= it <= 100
 

@@ -41,7 +41,7 @@ pub fn forget(town: Census) -> Bool {
 fn change(changed: fn([Census]) -> List<Census>) {
   reload()
   _ = json.decode_saved<List<Census>>(@saved) catch _ {
-    if not set_aside(@saved) { return }
+    if not back_up_damaged(@saved) { return }
   }
 
   _ = Storage.set(:local, towns_key, json.encode(changed(@towns)))
@@ -50,7 +50,7 @@ fn change(changed: fn([Census]) -> List<Census>) {
 
 // Text that can't all be read gets a key of its own, before it's written over. Returns false if
 // there's no room.
-fn set_aside(text: Str) -> Bool {
+fn back_up_damaged(text: Str) -> Bool {
   var key = "{towns_key}.unread", number = 1
   while Storage.get(:local, key) is some(earlier) and earlier != text {
     number += 1

@@ -443,7 +443,7 @@ test "a save keeps a town that another tab has saved, even if this one didn't he
   expect listed(tab) == ["A (saved)", "New (saved)"]
 }
 
-test "damaged text that there's no room to set aside isn't written over" {
+test "damaged text that there's no room to back up isn't written over" {
   written = "[{bad_town},{json.encode(town_of("A", 1))}]"
   tab = open_with(written)
   tab.set_storage_full(true)

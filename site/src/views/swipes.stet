@@ -15,7 +15,9 @@ type Intent = undecided(x: F64, y: F64) | dragging
 type Fingers { intents: Map<Int, Intent> = Map() }
 
 fn Fingers.press(edit self, event: PointerEvent) {
-  if event.touch or event.pen { @intents[event.id] = :undecided(event.client_x, event.client_y) }
+  if event.touch or event.pen {
+    @intents[event.id] = :undecided(event.client_x, event.client_y)
+  }
 }
 
 fn Fingers.move(edit self, event: PointerEvent) {
