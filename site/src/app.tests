@@ -1,8 +1,31 @@
 // The page as a whole, with towns at its limits and people who press anything.
 import test_tabs { css, open_tab, wait }
-import ./helpers { crimson, enter_town, has_shadow, open_phone }
+import ./helpers { crimson, enter_town, has_shadow, open_editor, open_phone, paste_table }
 
 with test_tabs
+
+test "README.md's example runs as it's shown" {
+  set_time_limit(120s)
+  tab = open_editor()
+  tab.type("Town name", "Room 12")
+  paste_table(tab, "Under $40,000 | 6 / $100,000 and over | 4 / Mean income: $92,000")
+  expect tab.value("Mean income, row 2") == "$200,000"
+  tab.click("Line them up")
+  expect tab.texts(css(".verdict p")) == [
+    "36:00 of a one-hour parade",
+    "That's after 6 of 10 people (60%) with less than the mean of $92,000.",
+  ]
+
+  tab.type("Flat tax", "50")
+  expect tab.texts(css(".caption p")) == [
+    "$100,000 and over · $246,000.01 · walker 10 of 10",
+    "$400,000 (the outline) − $200,000 tax + $46,000 dividend + 1 leftover cent",
+  ]
+  expect tab.texts(css(".accounts dd"))[..2] == ["$920,000.00", "$920,000.00"]
+  tab.click("End to end")
+  expect tab.name_of(css("canvas")).starts_with("The shadows make a curve.")
+  expect tab.texts(css("[aria-label=Town] option:checked")) == ["Room 12 (saved)"]
+}
 
 test "a town of one, or one with no income, can be marched, taxed and laid end to end" {
   (people, income) = each(("1", "50"), ("1", "0"), ("9", "0"))
